@@ -1,0 +1,15 @@
+# Notes
+
+## Open questions
+- **Which time scale?** The spec names none. Times are written as in UTC, but every day has 86,400 seconds, and a leap second is refused. A path across a leap second should be tabulated in a uniform scale, such as TDB.
+- **Which axes and unit?** The spec names none, and a file records neither. Every table is taken to be in kilometers, on the same axes.
+- **What if links form a loop,** as when one file has the Moon from the Earth and another the Earth from the Moon? Only segments of the same object override each other, so both stay. A position that could be reached either way around the loop is refused, since the two ways may disagree.
+
+## Rules that must always hold
+1. Every point that I supplied comes back within my tolerance, or the fit is refused.
+2. Where an object's segments overlap, the one added last wins.
+3. I never get an extrapolated position. Outside the coverage, I'm told which link is missing.
+4. A position is the sum of the links between the two bodies, and needs no other link.
+5. Extracting a date range changes no position inside it, by even a bit.
+6. No command loses a segment that I stored, even in a crash or beside another run.
+7. A damaged file is refused, and never read as another path.
