@@ -1,0 +1,52 @@
+// Times and spans. They're whole numbers, so whether a span has a time never hangs on rounding.
+import time
+
+const earliest = time.min_millis * 1000
+const latest = time.max_millis * 1000 + 999
+
+// Microseconds since 1970, in the years 0 to 9999. Every day has 86,400 seconds.
+pub type Time = distinct Int where earliest <= Int(it) <= latest
+
+pub fn Time.from_micros(micros: Int) -> Time? {
+  if earliest <= micros <= latest { Time(micros) } else { none }
+}
+
+pub Time is Shown {
+  fn text(self) -> Text {
+    moment = Moment.checked_from_micros(Int(self)) else panic("every Time is a Moment")
+    "{time.Timestamp.of(moment)}"
+  }
+}
+
+pub Time is FromText {
+  misfit = "must be a date or a time, such as 2027-03-01 or 2027-03-01T12:00:00.000001Z"
+
+  // A date stands for the midnight that begins it.
+  fn read(text: Str) -> Time? {
+    if time.Date.parse(text) is some(date) { return Time.from_micros(date.start_of_day().micros()) }
+    timestamp = time.Timestamp.parse(text) catch _ { return none }
+
+    // Either of these would be moved to another time, when the object is somewhere else.
+    is_leap_second = text.contains(":60")
+    is_too_fine = timestamp.to_parts().1 % 1000 != 0
+    if is_leap_second or is_too_fine { return none }
+
+    Time.from_micros(timestamp.moment().micros())
+  }
+}
+
+// A span includes both of its ends.
+pub data Span { start: Time, end: Time } where start <= end
+
+pub fn Span.has(self, at: Time) -> Bool { @start <= at <= @end }
+
+pub fn Span.overlap(self, other: Span) -> Span? {
+  // The overlap has just the times that both have.
+  claim every at: Time {
+    (result is some(both) and both.has(at)) == (@has(at) and other.has(at))
+  }
+
+  start = max(@start, other.start)
+  end = min(@end, other.end)
+  if start <= end { Span { start, end } } else { none }
+}

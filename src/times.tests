@@ -1,0 +1,20 @@
+test "a time reads back from its text" (at: Time) { expect Time.read("{at}") == at }
+
+test "dates, offsets and fractions" {
+  expect Time.read("1970-01-02") == Time(86_400_000_000)
+  expect Time.read("1970-01-01T01:00:00.000001+01:00") == Time(1)
+  expect Time.read("1969-12-31T23:59:59.5Z") == Time(-500_000)
+  expect "{Time(0)}" == "1970-01-01T00:00:00Z"
+}
+
+test "what isn't exactly a time is refused" {
+  text = each("", "2027-02-30", "2016-12-31T23:59:60Z", "2027-03-01T00:00:00.0000001Z")
+  expect Time.read(text) is none
+}
+
+test "spans that touch share one instant" {
+  first = Span { start: Time(0), end: Time(5) }
+  expect first.overlap(Span { start: Time(5), end: Time(9) })
+    == Span { start: Time(5), end: Time(5) }
+  expect first.overlap(Span { start: Time(6), end: Time(9) }) is none
+}
