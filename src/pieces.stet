@@ -1,0 +1,35 @@
+// A piece is a Chebyshev series for x, y and z over a span of time.
+import vectors { Vec3 }
+import ./times { Span, Time }
+
+// In kilometers.
+pub type Vector = Vec3<F64>
+
+// `coefficients[k]` multiplies the Chebyshev polynomial of degree k.
+pub data Piece { span: Span, coefficients: List<Vector> }
+  where span.start < span.end and coefficients.size > 0
+
+// Maps a span's times onto -1 to 1, where Chebyshev polynomials are used.
+pub fn scaled_time(span: Span, at: Time) -> F64 {
+  require span.start < span.end
+
+  elapsed = Int(at) - Int(span.start)
+  remaining = Int(span.end) - Int(at)
+  F64(elapsed - remaining) / F64(elapsed + remaining)
+}
+
+// Sums the series by Clenshaw's recurrence.
+pub fn Piece.position(self, at: Time) -> Vector {
+  // Nothing in the program extrapolates a piece.
+  proved require @span.has(at)
+
+  x = scaled_time(@span, at)
+  var next: Vector = Vec3.zero(), after_next: Vector = Vec3.zero()
+  for coefficient in reverse @coefficients[1..] {
+    current = coefficient + next * (2.0 * x) - after_next
+    after_next = next
+    next = current
+  }
+
+  @coefficients[0] + (next * x - after_next)
+}

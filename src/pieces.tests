@@ -1,0 +1,18 @@
+import vectors { vec3 }
+
+type Tick = Int where 0 <= it <= 1000
+
+test "a series matches the definition by cosines" (terms: [(i8, i8, i8)], tick: Tick) {
+  coefficients = [vec3(1.0, 2.0, 3.0)] + terms.map(((x, y, z)) => vec3(F64(x), F64(y), F64(z)))
+  angle = (F64(tick) / 500.0 - 1.0).acos()
+  var expected = vec3(0.0, 0.0, 0.0)
+  for degree, coefficient in coefficients { expected += coefficient * (F64(degree) * angle).cos() }
+
+  piece = Piece { span: Span { start: Time(7000), end: Time(8000) }, coefficients }
+  expect (piece.position(Time(7000 + tick)) - expected).length() < 1e-7
+}
+
+test "a span's ends scale to exactly -1 and 1" (span: Span) {
+  if span.start == span.end { return }
+  expect scaled_time(span, span.start) == -1.0 and scaled_time(span, span.end) == 1.0
+}
