@@ -1,0 +1,30 @@
+// The name of a sail, a planet or any other body. It's kept in lower case, so that a segment for
+// "Sail" overrides one for "sail".
+pub type Body { pub readonly name: Text } where is_name(name)
+
+fn is_name(text: Str) -> Bool {
+  not text.is_empty()
+    and text == text.trim()
+    and text == text.lower_ascii()
+    and not text.chars.any(char => char.is_unsafe_to_print())
+}
+
+pub Body is Shown {
+  fn text(self) -> Text { @name }
+}
+
+pub Body is FromText {
+  misfit = "must be a name, with no control characters and no spaces at its ends"
+
+  fn read(text: Str) -> Body? {
+    name = text.lower_ascii()
+    if is_name(name) { Body { name } } else { none }
+  }
+}
+
+expect Body.read("Solar Cruiser") == Body { name: "solar cruiser" }
+expect Body.read("Šteins") == Body { name: "Šteins" }
+
+test "a name can't be empty or hide anything" {
+  expect Body.read(each("", " sail", "sail ", "a\nb", "a\tb", "a\u{1b}[2J")) is none
+}

@@ -1,0 +1,51 @@
+// A segment is the path of an object, measured from a center, over a span of time.
+import ./bodies { Body }
+import ./pieces { Piece, Vector }
+import ./times { Span, Time }
+
+// The pieces may reach beyond the span, but the segment gives no position there.
+pub type Segment {
+  pub readonly object: Body,
+  pub readonly center: Body,
+  pub readonly span: Span,
+  pub readonly pieces: List<Piece>,
+}
+  claim @pieces.size > 0
+  claim @pieces[0].span.start <= @span.start and @span.end <= @pieces[@pieces.size - 1].span.end
+  claim every i in 1..@pieces.size { @pieces[i - 1].span.end == @pieces[i].span.start }
+
+// Returns none unless the bodies differ, and the pieces lie end to end over the whole span.
+pub fn Segment.of(
+  take object: Body,
+  take center: Body,
+  span: Span,
+  take pieces: List<Piece>,
+) -> Segment? {
+  if object == center or pieces.is_empty() { return none }
+  if span.start < pieces[0].span.start or pieces[pieces.size - 1].span.end < span.end {
+    return none
+  }
+
+  for i in 1..pieces.size {
+    if pieces[i - 1].span.end != pieces[i].span.start { return none }
+  }
+
+  Segment { object, center, span, pieces }
+}
+
+// Where two pieces meet, the later one is used.
+fn Segment.piece_index(self, at: Time) -> Int {
+  proved require @span.has(at)
+  claim 0 <= result < @pieces.size
+  claim @pieces[result].span.has(at)
+  claim result == @pieces.size - 1 or at < @pieces[result].span.end
+
+  @pieces.partition_point(piece => piece.span.start <= at) - 1
+}
+
+pub fn Segment.position(self, at: Time) -> Vector {
+  // Nothing in the program uses a segment outside its span.
+  proved require @span.has(at)
+
+  @pieces[@piece_index(at)].position(at)
+}
