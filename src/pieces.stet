@@ -5,6 +5,9 @@ import ./times { Span, Time }
 // In kilometers.
 pub type Vector = Vec3<F64>
 
+// Unlike `length`, this takes no squares, which could overflow or vanish.
+pub fn distance(a: Vector, b: Vector) -> F64 { (a.x - b.x).hypot(a.y - b.y).hypot(a.z - b.z) }
+
 // `coefficients[k]` multiplies the Chebyshev polynomial of degree k.
 pub data Piece { span: Span, coefficients: List<Vector> }
   where span.start < span.end and coefficients.size > 0

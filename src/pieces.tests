@@ -16,3 +16,9 @@ test "a span's ends scale to exactly -1 and 1" (span: Span) {
   if span.start == span.end { return }
   expect scaled_time(span, span.start) == -1.0 and scaled_time(span, span.end) == 1.0
 }
+
+test "a distance counts every axis, at any scale" {
+  scale = each(1.0, 1e-200, 1e200)
+  found = distance(vec3(1.0, 1.0, 1.0) * scale, vec3(3.0, -2.0, 7.0) * scale)
+  expect (found / scale - 7.0).abs() < 1e-12
+}

@@ -1,0 +1,95 @@
+// Finds a Chebyshev series that passes near some targets, by weighted least squares.
+import vectors { Vec3 }
+import ./pieces { Piece, Vector, distance, scaled_time }
+import ./times { Span, Time }
+
+// Longer series gain little, and cost more to fit and to evaluate.
+pub type Degree = Int where 1 <= it <= 32
+
+// The series has to pass within `allowance` of `position`.
+pub data Target { time: Time, position: Vector, allowance: F64 }
+
+// The QR factorization of the equations so far: `triangle * coefficients = right_side`. Its first
+// rows and columns are those of a shorter series, so one factorization serves for every degree.
+type Equations { triangle: List<List<F64>>, right_side: List<Vector> }
+
+fn Equations.new(terms: Size) -> Equations {
+  Equations {
+    triangle: List.filled(terms, List.filled(terms, 0.0)),
+    right_side: List.filled(terms, Vec3.zero()),
+  }
+}
+
+// Folds in the equation `row * coefficients = value` by Givens rotations, which overwrite `row`.
+fn Equations.add(edit self, edit row: [F64], value: Vector) {
+  var rest = value
+  for term in 0..row.size {
+    edit upper = @triangle[term]
+    length = (upper[term] * upper[term] + row[term] * row[term]).sqrt()
+    if length == 0.0 { continue }
+
+    cosine = upper[term] / length
+    sine = row[term] / length
+    for column in term..row.size {
+      above = upper[column]
+      upper[column] = above * cosine + row[column] * sine
+      row[column] = row[column] * cosine - above * sine
+    }
+
+    known = @right_side[term]
+    @right_side[term] = known * cosine + rest * sine
+    rest = rest * cosine - known * sine
+  }
+}
+
+// If the equations don't determine that many terms, the result may not be finite.
+fn Equations.solve(self, terms: Size) -> List<Vector> {
+  var coefficients = copy @right_side[..terms]
+  for term in reverse 0..terms {
+    for later in term + 1..terms {
+      coefficients[term] -= coefficients[later] * @triangle[term][later]
+    }
+
+    coefficients[term] = coefficients[term] / @triangle[term][term]
+  }
+
+  coefficients
+}
+
+// Sets `row[k]` to `weight` times the Chebyshev polynomial of degree k at x.
+fn fill_row(edit row: [F64], x: F64, weight: F64) {
+  row[0] = weight
+  row[1] = weight * x
+  for degree in 2..row.size { row[degree] = 2.0 * x * row[degree - 1] - row[degree - 2] }
+}
+
+pub fn meets(piece: Piece, target: Target) -> Bool {
+  piece.span.has(target.time)
+    and distance(piece.position(target.time), target.position) <= target.allowance
+}
+
+// Returns the fit of the lowest degree that meets every target, or none if no degree does.
+pub fn shortest_series(span: Span, targets: [Target], max_degree: Degree) -> Piece? {
+  require span.start < span.end and targets.size > 0
+  claim if result is some(piece) {
+    piece.span == span and every target in targets { meets(piece, target) }
+  }
+
+  // Working from the first target keeps the numbers small, and so their rounding.
+  origin = targets[0]
+  var equations = Equations(max_degree + 1), row = List.filled(max_degree + 1, 0.0)
+  for target in targets {
+    weight = origin.allowance / target.allowance
+    fill_row(edit row, scaled_time(span, target.time), weight)
+    equations.add(edit row, (target.position - origin.position) * weight)
+  }
+
+  for degree in 0..=max_degree {
+    var coefficients = equations.solve(degree + 1)
+    coefficients[0] += origin.position
+    piece = Piece { span, coefficients }
+    if targets.all(target => meets(piece, target)) { return piece }
+  }
+
+  none
+}
