@@ -1,0 +1,61 @@
+// A track is a table of positions, as the user supplies it.
+import csv
+import vectors { vec3 }
+import ./pieces { Vector }
+import ./times { Span, Time }
+
+pub data Point { time: Time, position: Vector }
+
+pub type Track { pub readonly points: List<Point> }
+  claim @points.size >= 2
+  claim every i in 0..@points.size {
+    every j in 0..i { @points[j].time < @points[i].time }
+  }
+
+// Returns none unless there are at least two points, each later than the one before.
+pub fn Track.of(take points: List<Point>) -> Track? {
+  if points.size < 2 { return none }
+  for i in 1..points.size {
+    if points[i].time <= points[i - 1].time { return none }
+  }
+
+  Track { points }
+}
+
+pub fn Track.span(self) -> Span {
+  Span { start: @points[0].time, end: @points[@points.size - 1].time }
+}
+
+pub type BadTable = too_few_points | out_of_order(line: Int) | not_finite(line: Int)
+
+pub BadTable is Shown {
+  fn text(self) -> Text {
+    match self {
+      :too_few_points => "a path needs at least two points"
+      :out_of_order(line) => "line {line}: the time has to be later than the one before"
+      :not_finite(line) => "line {line}: x, y and z have to be finite"
+    }
+  }
+}
+
+data Row { time: Time, x: F64, y: F64, z: F64 }
+
+Row is csv.Csv
+
+// Reads CSV with the columns time, x, y and z, in any order. Other columns are ignored.
+pub fn parse(text: Str) -> Track {
+  var reader = csv.named_reader(text, ','), points = List<Point>()
+  reader.rename_columns(name => name.trim().lower_ascii())
+  while reader.next() {
+    row = reader.decode<Row>(csv.RecordOptions { trim_cells: true })
+    position = vec3(row.x, row.y, row.z)
+    if not position.is_finite() { fail BadTable.not_finite(reader.line) }
+    if points.last() is some(previous) and row.time <= previous.time {
+      fail BadTable.out_of_order(reader.line)
+    }
+
+    points.push(Point { time: row.time, position })
+  }
+
+  Track.of(points) else fail BadTable.too_few_points
+}
