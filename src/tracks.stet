@@ -22,8 +22,10 @@ pub fn Track.of(take points: List<Point>) -> Track? {
   Track { points }
 }
 
-pub fn Track.span(self) -> Span {
-  Span { start: @points[0].time, end: @points[@points.size - 1].time }
+pub fn Track.span_between(self, first: Int, last: Int) -> Span {
+  require 0 <= first < last < @points.size
+
+  Span { start: @points[first].time, end: @points[last].time }
 }
 
 pub type BadTable = too_few_points | out_of_order(line: Int) | not_finite(line: Int)

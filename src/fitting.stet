@@ -1,0 +1,85 @@
+// Fits a track with pieces, halving each span until its points are within the tolerance.
+import ./bodies { Body }
+import ./least_squares { Degree, Target, shortest_series }
+import ./pieces { Piece, distance }
+import ./segments { Segment }
+import ./times { Span }
+import ./tracks { Track }
+
+// In kilometers.
+pub type Tolerance = F64 where it > 0.0 and it.is_finite(), "has to be a distance above 0"
+
+pub data Limits { tolerance: Tolerance, max_degree: Degree }
+
+// Even a straight line between two neighboring points missed them, by rounding alone.
+pub data TooPrecise { span: Span }
+
+pub TooPrecise is Shown {
+  fn text(self) -> Text {
+    "the tolerance is finer than 64-bit numbers can hold from {@span.start} to {@span.end}"
+  }
+}
+
+spec fn fits(piece: Piece, track: Track, tolerance: F64) -> Bool {
+  every point in track.points {
+    if piece.span.has(point.time) {
+      distance(piece.position(point.time), point.position) <= tolerance
+    }
+  }
+}
+
+// Fits one piece to the points from `first` to `last`, both included.
+fn fit_piece(track: Track, first: Int, last: Int, limits: Limits) -> Piece? {
+  require 0 <= first < last < track.points.size
+  claim if result is some(piece) { fits(piece, track, limits.tolerance) }
+
+  targets = track.points[first..=last].map(point => {
+    Target { time: point.time, position: point.position, allowance: limits.tolerance }
+  })
+
+  shortest_series(track.span_between(first, last), targets, limits.max_degree)
+}
+
+// Neighboring pieces share the point where they meet, so they leave no time uncovered.
+fn fit_pieces(track: Track, limits: Limits) -> List<Piece> {
+  claim if succeeds {
+    every piece in result { fits(piece, track, limits.tolerance) }
+  }
+
+  var pieces = List<Piece>(), first = 0
+  var pending_ends: List<Int> = [track.points.size - 1]
+  while pending_ends.pop() is some(last) {
+    if fit_piece(track, first, last, limits) is some(piece) {
+      pieces.push(piece)
+      first = last
+    } else if last - first > 1 {
+      pending_ends.extend([last, (first + last) / 2])
+    } else {
+      fail TooPrecise { span: track.span_between(first, last) }
+    }
+  }
+
+  pieces
+}
+
+pub fn fit(object: Body, center: Body, track: Track, limits: Limits) -> Segment {
+  require object != center
+
+  // The segment covers the track, and no time before or after it.
+  claim if succeeds {
+    result.span.start == track.points[0].time
+      and result.span.end == track.points[track.points.size - 1].time
+  }
+
+  // Every supplied point comes back within the tolerance.
+  claim if succeeds {
+    every point in track.points {
+      result.span.has(point.time)
+        and distance(result.position(point.time), point.position) <= limits.tolerance
+    }
+  }
+
+  span = track.span_between(0, track.points.size - 1)
+  Segment.of(object, center, span, fit_pieces(track, limits))
+    else panic("the pieces lie end to end over the track")
+}
