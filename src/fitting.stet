@@ -1,9 +1,11 @@
 // Fits a track with pieces, halving each span until its points are within the tolerance.
+import math { pi }
 import ./bodies { Body }
+import ./estimates { Estimate, estimate }
 import ./least_squares { Degree, Target, shortest_series }
 import ./pieces { Piece, distance }
 import ./segments { Segment }
-import ./times { Span }
+import ./times { Span, Time }
 import ./tracks { Track }
 
 // In kilometers.
@@ -28,6 +30,17 @@ spec fn fits(piece: Piece, track: Track, tolerance: F64) -> Bool {
   }
 }
 
+// Estimates at the span's Chebyshev nodes. A series that's near these can't swing between them.
+fn guides(track: Track, span: Span, max_degree: Degree) -> List<Estimate> {
+  length = Int(span.end) - Int(span.start)
+  count = max_degree + 1
+  List.filled_by(count, node => {
+    share = (1.0 - (pi * (F64(node) + 0.5) / F64(count)).cos()) / 2.0
+    offset = (share * F64(length)).floor().to_int(0, length - 1) else panic("a share is below 1")
+    estimate(track, Time(Int(span.start) + offset))
+  })
+}
+
 // Fits one piece to the points from `first` to `last`, both included.
 fn fit_piece(track: Track, first: Int, last: Int, limits: Limits) -> Piece? {
   require 0 <= first < last < track.points.size
@@ -37,7 +50,19 @@ fn fit_piece(track: Track, first: Int, last: Int, limits: Limits) -> Piece? {
     Target { time: point.time, position: point.position, allowance: limits.tolerance }
   })
 
-  shortest_series(track.span_between(first, last), targets, limits.max_degree)
+  span = track.span_between(first, last)
+  in_between = guides(track, span, limits.max_degree).map(guide => {
+    Target {
+      time: guide.time,
+      position: guide.position,
+      allowance: limits.tolerance + guide.uncertainty,
+    }
+  })
+
+  if shortest_series(span, targets + in_between, limits.max_degree) is some(piece) { return piece }
+
+  // Two neighbors can't be divided any further, so a straight line joins them.
+  if last - first == 1 { shortest_series(span, targets, 1) } else { none }
 }
 
 // Neighboring pieces share the point where they meet, so they leave no time uncovered.

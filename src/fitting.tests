@@ -1,4 +1,5 @@
 import vectors { vec3 }
+import ./pieces { Vector }
 import ./samples { body, orbit, track_of }
 import ./times { Time }
 import ./tracks { Point }
@@ -38,4 +39,43 @@ test "a tolerance that rounding alone breaks is refused" {
   expect fit_sail(track_of(List.filled_by(50, i => i * 10), orbit), 1e-20) fails TooPrecise { .. }
   huge = track_of([-1, 1], tick => vec3(F64(tick) * F64.max_value(), 0.0, 0.0))
   expect fit_sail(huge, 1.0) fails TooPrecise { .. }
+}
+
+// How far the fit strays from the true path, at any time.
+fn largest_stray(ticks: [Int], tolerance: Tolerance, path: fn(Int) -> Vector) -> F64 {
+  segment = fit_sail(track_of(ticks, path), tolerance)
+  var largest = 0.0
+  for tick in Int(segment.span.start)..=Int(segment.span.end) {
+    largest = max(largest, (segment.position(Time(tick)) - path(tick)).length())
+  }
+
+  largest
+}
+
+test "an orbit is followed between its points" {
+  spacing = each(10, 100, 300)
+  expect largest_stray(List.filled_by(12_000 / spacing, i => i * spacing), 0.001, orbit) < 0.002
+}
+
+test "an orbit is followed across a few missing rows" {
+  ticks = List.filled_by(200, i => i * 60).filter(tick => not (5900 < tick < 6300))
+  expect largest_stray(ticks, 0.001, orbit) < 0.002
+}
+
+test "a sharp turn doesn't make the path swing between points" {
+  turn = each(100, 300, 600, 900)
+  ticks = List.filled_by(13, i => i * 100)
+  segment = fit_sail(track_of(ticks, tick => vec3(F64((tick - turn).abs()), F64(tick), 0.0)), 0.001)
+  for tick in 0..=1200 {
+    // One point before a turn doesn't say what shape the path had there.
+    allowed = if turn == 100 and tick < turn { 100.0 } else { 0.001 }
+    expect (segment.position(Time(tick)).x - F64((tick - turn).abs())).abs() < allowed
+  }
+}
+
+test "rounded points in bunches don't make the path swing between them" {
+  // Rounding can tilt a bunch by 0.1 km a tick, which would bow the path by 25 km. A series that
+  // just passes through these points strays by 900 million.
+  ticks = [0, 1, 2, 3, 4, 5, 1000, 1001, 1002, 1003, 1004, 1005]
+  expect largest_stray(ticks, 0.001, tick => vec3((F64(tick) * 7.377).round_to(1), 0.0, 0.0)) < 25.0
 }

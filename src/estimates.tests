@@ -1,0 +1,19 @@
+import vectors { vec3 }
+import ./samples { orbit, track_of }
+
+type Tick = Int where 0 <= it < 9900
+
+test "a smooth path is estimated closely, up to its ends" (tick: Tick) {
+  found = estimate(track_of(List.filled_by(100, i => i * 100), orbit), Time(tick))
+  expect distance(found.position, orbit(tick)) < 1e-7 and found.uncertainty < 1e-7
+}
+
+test "points beyond a turn are left out" {
+  track = track_of(List.filled_by(20, i => i * 10), tick => vec3(F64((tick - 100).abs()), 0.0, 0.0))
+  expect estimate(track, Time(each(95, 105))).position == vec3(5.0, 0.0, 0.0)
+}
+
+test "two points give a straight line, and no confidence in it" {
+  found = estimate(track_of([0, 10], tick => vec3(F64(tick), 0.0, 0.0)), Time(5))
+  expect found == Estimate { time: Time(5), position: vec3(5.0, 0.0, 0.0), uncertainty: 10.0 }
+}
