@@ -2,6 +2,7 @@
 import vectors { vec3 }
 import ./bodies { Body }
 import ./pieces { Piece, Vector }
+import ./segments { Segment }
 import ./times { Span, Time }
 import ./tracks { Point, Track }
 
@@ -23,4 +24,35 @@ pub fn orbit(tick: Int) -> Vector {
 pub fn track_of(ticks: [Int], path: fn(Int) -> Vector) -> Track {
   Track.of(ticks.map(tick => Point { time: Time(tick), position: path(tick) }))
     else panic("the ticks rise")
+}
+
+pub fn still_segment(object: Str, center: Str, start: Int, end: Int, x: F64) -> Segment {
+  Segment.of(body(object), body(center), between(start, end), [still_piece(start, end, x)])
+    else panic("that's a segment")
+}
+
+// There are few names and times, so that generated segments often chain, overlap and touch.
+pub type Name = sail | moon | earth | sun
+pub type Tick = Int where -6 <= it <= 6
+pub type Length = Int where 1 <= it <= 5
+pub data PieceSketch { length: Length, middle: i16, slope: i8 }
+pub data Sketch { object: Name, center: Name, start: Tick, pieces: List<PieceSketch> }
+
+// Leaves out the sketches that don't make a segment.
+pub fn segments_of(sketches: [Sketch]) -> List<Segment> {
+  sketches.filter_map(sketch => {
+    var pieces = List<Piece>(), end: Int = sketch.start
+    for piece in sketch.pieces {
+      coefficients = [vec3(F64(piece.middle) / 7.0, -0.0, 0.1), vec3(0.3, F64(piece.slope), 5e-324)]
+      pieces.push(Piece { span: between(end, end + piece.length), coefficients })
+      end += piece.length
+    }
+
+    Segment.of(
+      body(sketch.object.name),
+      body(sketch.center.name),
+      between(sketch.start, end),
+      pieces,
+    )
+  })
 }
