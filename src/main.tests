@@ -1,0 +1,98 @@
+// These tests run the real main on a simulated machine.
+import server/scenarios {
+  CommandResult, check_all_or_nothing, check_concurrent, read_file, read_file_bytes, run_command,
+  write_file,
+}
+
+const fit_plan = "fit plan.csv --object Sail --center Earth --tolerance 0.001 --into"
+const fit_update = "fit update.csv --object sail --center earth --tolerance 0.001 --into"
+const fit_earth = "fit earth.csv --object earth --center sun --tolerance 0.001 --into"
+
+fn with_tool(scene: fn()) {
+  scenarios.run(main, autostart: false, () => {
+    write_file("plan.csv", "time,x,y,z\n2027-03-01,1,2,3\n2027-03-09,1,2,3\n")
+    write_file("update.csv", "time,x,y,z\n2027-03-03,4,5,6\n2027-03-05,4,5,6\n")
+    write_file("earth.csv", "time,x,y,z\n2027-03-02,100,200,300\n2027-03-07,100,200,300\n")
+    scene()
+  })
+}
+
+// Runs a command that has to succeed.
+fn output_of(arguments: Str) -> Text {
+  outcome = run_command(arguments)
+  expect outcome.exit_code == 0 and outcome.stderr == ""
+  outcome.stdout
+}
+
+fn prepare(commands: [Text]) {
+  for command in commands { _ = output_of(command) }
+}
+
+fn refusal(exit_code: u8, message: Str) -> CommandResult {
+  CommandResult { exit_code, stderr: "sail: {message}\n" }
+}
+
+test "each fit adds a segment to the end of the file" with scenarios {
+  with_tool(() => {
+    expect output_of("{fit_plan} a") == "fitted 2 points with 1 piece; the largest error is 0 km\n"
+    prepare(["{fit_earth} a"])
+    expect output_of("list a").lines() == [
+      "#  object  center  start                 end                   pieces",
+      "1  sail    earth   2027-03-01T00:00:00Z  2027-03-09T00:00:00Z       1",
+      "2  earth   sun     2027-03-02T00:00:00Z  2027-03-07T00:00:00Z       1",
+    ]
+  })
+}
+
+test "a fit that's refused writes nothing" with scenarios {
+  with_tool(() => {
+    from_input = "fit - --object sail --center sun --tolerance 1 --into a"
+    expect run_command(from_input, input: "time,x,y,z\n")
+      == refusal(2, "-: a path needs at least two points")
+    expect run_command(from_input, input: [255]) == refusal(2, "-: it isn't UTF-8 text")
+    expect run_command(
+      from_input,
+      input: "time,x,y,z\n2027-03-01,1e308,0,0\n2027-03-02,-1e308,0,0",
+    ).exit_code == 1
+    for mistake in [
+      "--center SAIL", "--tolerance 0", "--tolerance nan", "--tolerance inf", "--degree 0",
+      "--degree 33",
+    ] {
+      expect run_command("{fit_plan} a {mistake}").exit_code == 2
+    }
+
+    expect read_file_bytes("a") is none
+  })
+}
+
+test "a file that can't be read is reported, and left alone" with scenarios {
+  with_tool(() => {
+    write_file("notes", "precious")
+    expect run_command("{fit_plan} notes") == refusal(2, "notes: it isn't a segment file")
+    expect read_file("notes") == "precious"
+    expect run_command("list a") == refusal(2, "a: no such file or folder")
+  })
+}
+
+test "whatever fails, a fit adds its whole segment or nothing" with scenarios {
+  with_tool(() => {
+    prepare(["{fit_plan} a"])
+    check_all_or_nothing("{fit_update} a", reads: ["list a"])
+  })
+}
+
+table Concurrent | arguments: Str {
+  add_update     | "{fit_update} a"
+  add_earth      | "{fit_earth} a"
+  list           | "list a"
+}
+
+test "two commands at once act as if one ran after the other" (
+  first: Concurrent,
+  second: Concurrent,
+) with scenarios {
+  with_tool(() => {
+    prepare(["{fit_plan} a"])
+    check_concurrent(first.arguments, second.arguments, reads: ["list a"])
+  })
+}
