@@ -3,17 +3,27 @@ import cli
 import io
 import system
 import ./bodies { Body }
+import ./chains { Query }
 import ./fitting { Limits, Tolerance }
+import ./gaps
 import ./least_squares { Degree }
+import ./pieces { Vector }
 import ./reports
 import ./segment_file
 import ./segments { Segment }
+import ./times { Time }
 import ./tracks
 
 // Stores trajectories as segments of Chebyshev polynomials.
 type Command =
-  | fit(points: cli.FileOrDash, Fit)  // fit a CSV table of time,x,y,z and add it to a file
-  | list(file: cli.File)              // list a file's segments, oldest first
+  // fit a CSV table of time,x,y,z and add it to a file
+  | fit(points: cli.FileOrDash, Fit)
+  // list a file's segments, oldest first
+  | list(file: cli.File)
+  // print an object's position from a center
+  | position(file: cli.File, object: Body, center: Body, times: Times)
+
+type Times = List<Time> where it.size > 0
 
 data Fit {
   object: Body,          // the body whose path this is
@@ -60,10 +70,35 @@ fn fit(points: cli.FileOrDash, options: Fit) {
   io.write_stdout(reports.fit_summary(track, segment))
 }
 
+fn locate(segments: [Segment], query: Query) -> Vector {
+  reason = match chains.position(segments, query) {
+    :found(position) => return position
+    :missing_link(object_top, center_top) =>
+      "missing link: {gaps.describe(segments, query, object_top, center_top)}"
+    :ambiguous(first, second) => "the links between {first} and {second} form a loop"
+    :too_far => "it's too large for 64-bit numbers"
+  }
+
+  fail Failure.no_answer(
+    "no position of {query.object} from {query.center} at {query.at}: {reason}"
+  )
+}
+
+// Prints nothing unless every time has a position, so that a table is never quietly incomplete.
+fn print_positions(segments: [Segment], object: Body, center: Body, times: [Time]) {
+  points = times.map(at => tracks.Point {
+    time: at,
+    position: locate(segments, Query { object, center, at }),
+  })
+
+  io.write_stdout(reports.points_csv(points))
+}
+
 fn run(command: Command) {
   match command {
     :fit(points, options) => fit(points, options)
     :list(file) => io.write_stdout(reports.listing(load(file)))
+    :position(file, object, center, times) => print_positions(load(file), object, center, times)
   }
 }
 

@@ -96,3 +96,24 @@ test "two commands at once act as if one ran after the other" (
     check_concurrent(first.arguments, second.arguments, reads: ["list a"])
   })
 }
+
+test "positions are chained, and come from the segment that was added last" with scenarios {
+  with_tool(() => {
+    prepare(["{fit_plan} a", "{fit_earth} a", "{fit_update} a"])
+    expect output_of("position a SAIL sun 2027-03-05 2027-03-05T00:00:00.000001Z").lines() == [
+      "time,x,y,z",
+      "2027-03-05T00:00:00Z,104,205,306",
+      "2027-03-05T00:00:00.000001Z,101,202,303",
+    ]
+  })
+}
+
+test "a time outside the coverage is reported with its missing link" with scenarios {
+  with_tool(() => {
+    prepare(["{fit_plan} a", "{fit_earth} a"])
+    late = "2027-03-07T00:00:00.000001Z"
+    link = "earth -> sun (ends 2027-03-07T00:00:00Z)"
+    expect run_command("position a sail sun 2027-03-07 {late}")
+      == refusal(1, "no position of sail from sun at {late}: missing link: {link}")
+  })
+}

@@ -3,7 +3,7 @@ import printf
 import unicode
 import ./pieces { distance }
 import ./segments { Segment }
-import ./tracks { Track }
+import ./tracks { Point, Track }
 
 pub fn fit_summary(track: Track, segment: Segment) -> Text {
   proved require every point in track.points { segment.span.has(point.time) }
@@ -32,4 +32,14 @@ pub fn listing(segments: [Segment]) -> Text {
   }
 
   unicode.format_table(rows, [:right, :left, :left, :left, :left, :right])
+}
+
+// Numbers have all the digits that it takes to read them back exactly.
+pub fn points_csv(points: [Point]) -> Text {
+  var text = "time,x,y,z\n"
+  for point in points {
+    text.add("{point.time},{point.position.x},{point.position.y},{point.position.z}\n")
+  }
+
+  text
 }
