@@ -22,8 +22,11 @@ type Command =
   | list(file: cli.File)
   // print an object's position from a center
   | position(file: cli.File, object: Body, center: Body, times: Times)
+  // add files' segments to another file, in order, so that the last one wins
+  | merge(files: Files, Merge)
 
 type Times = List<Time> where it.size > 0
+type Files = List<cli.File> where it.size > 0
 
 data Fit {
   object: Body,          // the body whose path this is
@@ -33,7 +36,12 @@ data Fit {
   into: cli.File,        // the file to add to, which is made if it's missing
 } where object != center, "an object can't be its own center"
 
+data Merge {
+  into: cli.File,  // the file to add to, which is made if it's missing
+}
+
 Command is cli.Cli
+Merge is cli.Cli
 
 Fit is cli.Cli {
   object as "--object NAME", center as "--center NAME", tolerance as "--tolerance KM"
@@ -94,11 +102,26 @@ fn print_positions(segments: [Segment], object: Body, center: Body, times: [Time
   io.write_stdout(reports.points_csv(points))
 }
 
+fn merge(files: [cli.File], options: Merge) {
+  var added = List<Segment>()
+  for file in files {
+    // Adding a file to itself would let its old segments override one that another run just added.
+    if io.is_same_file(file.path(), options.into.path()) {
+      fail Failure.bad_file("{file.text()}: a file can't be merged into itself")
+    }
+
+    added.append(load(file))
+  }
+
+  add_segments(options.into, added)
+}
+
 fn run(command: Command) {
   match command {
     :fit(points, options) => fit(points, options)
     :list(file) => io.write_stdout(reports.listing(load(file)))
     :position(file, object, center, times) => print_positions(load(file), object, center, times)
+    :merge(files, options) => merge(files, options)
   }
 }
 

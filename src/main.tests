@@ -84,6 +84,7 @@ test "whatever fails, a fit adds its whole segment or nothing" with scenarios {
 table Concurrent | arguments: Str {
   add_update     | "{fit_update} a"
   add_earth      | "{fit_earth} a"
+  merge          | "merge b --into a"
   list           | "list a"
 }
 
@@ -92,7 +93,7 @@ test "two commands at once act as if one ran after the other" (
   second: Concurrent,
 ) with scenarios {
   with_tool(() => {
-    prepare(["{fit_plan} a"])
+    prepare(["{fit_plan} a", "{fit_update} b"])
     check_concurrent(first.arguments, second.arguments, reads: ["list a"])
   })
 }
@@ -115,5 +116,36 @@ test "a time outside the coverage is reported with its missing link" with scenar
     link = "earth -> sun (ends 2027-03-07T00:00:00Z)"
     expect run_command("position a sail sun 2027-03-07 {late}")
       == refusal(1, "no position of sail from sun at {late}: missing link: {link}")
+  })
+}
+
+test "a merge keeps every segment, and the last file wins" with scenarios {
+  with_tool(() => {
+    prepare(["{fit_plan} plan", "{fit_update} update", "{fit_earth} a"])
+    prepare(["merge plan update --into a", "merge update plan --into b"])
+    expect output_of("position a sail sun 2027-03-04").ends_with(",104,205,306\n")
+    expect output_of("position b sail earth 2027-03-04").ends_with(",1,2,3\n")
+
+    prepare(["{fit_earth} direct", "{fit_plan} direct", "{fit_update} direct"])
+    expect read_file_bytes("a") == read_file_bytes("direct")
+  })
+}
+
+test "a merge with a bad input adds nothing" with scenarios {
+  with_tool(() => {
+    prepare(["{fit_plan} a", "{fit_update} b"])
+    before = read_file_bytes("a")
+    expect run_command("merge b plan.csv --into a")
+      == refusal(2, "plan.csv: it isn't a segment file")
+    expect run_command("merge b ./a --into a")
+      == refusal(2, "./a: a file can't be merged into itself")
+    expect read_file_bytes("a") == before
+  })
+}
+
+test "whatever fails, a merge adds every file or none" with scenarios {
+  with_tool(() => {
+    prepare(["{fit_plan} a", "{fit_update} b", "{fit_earth} c"])
+    check_all_or_nothing("merge b c --into a", reads: ["list a"])
   })
 }
