@@ -49,3 +49,37 @@ pub fn Segment.position(self, at: Time) -> Vector {
 
   @pieces[@piece_index(at)].position(at)
 }
+
+// Returns the part of the segment that's in a range. The pieces at its ends are kept whole, since a
+// shorter piece would need other coefficients.
+pub fn Segment.clipped(self, range: Span) -> Segment? {
+  claim (result is none) == (@span.overlap(range) is none)
+  claim if result is some(part) {
+    part.object == @object and part.center == @center and part.span == @span.overlap(range)
+  }
+
+  // Coefficients are copied, and never worked out again.
+  claim if result is some(part) {
+    identical(part.pieces[..], @pieces[@piece_index(part.span.start)..=@piece_index(part.span.end)])
+  }
+
+  span = try @span.overlap(range)
+  pieces = @pieces[@piece_index(span.start)..=@piece_index(span.end)]
+  Segment { object: @object, center: @center, span, pieces }
+}
+
+pub proof fn clipping_keeps_positions(whole: Segment, range: Span, at: Time) {
+  require whole.span.has(at) and range.has(at)
+  claim whole.clipped(range) is some(part) and identical(part.position(at), whole.position(at))
+
+  pieces_are_in_order(whole, whole.pieces.size)
+}
+
+proof fn pieces_are_in_order(segment: Segment, count: Int) {
+  require 0 <= count <= segment.pieces.size
+  claim every i in 0..count {
+    every j in 0..i { segment.pieces[j].span.end <= segment.pieces[i].span.start }
+  }
+
+  if count > 0 { pieces_are_in_order(segment, count - 1) }
+}

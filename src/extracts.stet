@@ -1,0 +1,32 @@
+// Cuts a file's segments down to a range of time.
+import ./chains { Query, links_at, position }
+import ./segments { Segment, clipping_keeps_positions }
+import ./times { Span, Time }
+
+pub fn extract(segments: [Segment], range: Span) -> List<Segment> {
+  // An extract covers no time outside its range.
+  claim every part in result {
+    range.start <= part.span.start and part.span.end <= range.end
+  }
+
+  segments.filter_map(segment => segment.clipped(range))
+}
+
+// Inside its range, an extract gives the same position to the last bit, or refuses it as the whole
+// file does.
+pub proof fn positions_are_unchanged(segments: [Segment], range: Span, query: Query) {
+  require range.start <= query.at <= range.end
+  claim identical(position(extract(segments, range), query), position(segments, query))
+
+  links_are_unchanged(segments, range, query.at)
+}
+
+proof fn links_are_unchanged(segments: [Segment], range: Span, at: Time) {
+  require range.has(at)
+  claim identical(links_at(extract(segments, range), at), links_at(segments, at))
+
+  if segments.last() is some(last) {
+    links_are_unchanged(segments[..segments.size - 1], range, at)
+    if last.span.has(at) { clipping_keeps_positions(last, range, at) }
+  }
+}
