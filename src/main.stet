@@ -4,6 +4,7 @@ import io
 import system
 import ./bodies { Body }
 import ./chains { Query }
+import ./extracts
 import ./fitting { Limits, Tolerance }
 import ./gaps
 import ./least_squares { Degree }
@@ -11,7 +12,7 @@ import ./pieces { Vector }
 import ./reports
 import ./segment_file
 import ./segments { Segment }
-import ./times { Time }
+import ./times { Span, Time }
 import ./tracks
 
 // Stores trajectories as segments of Chebyshev polynomials.
@@ -24,6 +25,8 @@ type Command =
   | position(file: cli.File, object: Body, center: Body, times: Times)
   // add files' segments to another file, in order, so that the last one wins
   | merge(files: Files, Merge)
+  // copy a range of time to a new file
+  | extract(file: cli.File, Extract)
 
 type Times = List<Time> where it.size > 0
 type Files = List<cli.File> where it.size > 0
@@ -40,8 +43,15 @@ data Merge {
   into: cli.File,  // the file to add to, which is made if it's missing
 }
 
+data Extract {
+  start: Time,    // the first time to keep
+  end: Time,      // the last time to keep; a date means the midnight that begins it
+  out: cli.File,  // the file to make, which mustn't exist yet
+} where start <= end, "--from is after --to"
+
 Command is cli.Cli
 Merge is cli.Cli
+Extract is cli.Cli { start as "--from TIME", end as "--to TIME" }
 
 Fit is cli.Cli {
   object as "--object NAME", center as "--center NAME", tolerance as "--tolerance KM"
@@ -116,12 +126,22 @@ fn merge(files: [cli.File], options: Merge) {
   add_segments(options.into, added)
 }
 
+fn extract(file: cli.File, options: Extract) {
+  parts = extracts.extract(load(file), Span { start: options.start, end: options.end })
+  if parts.is_empty() {
+    fail Failure.no_answer("{file.text()} has nothing from {options.start} to {options.end}")
+  }
+
+  io.save_new(options.out.path(), segment_file.encode(parts))
+}
+
 fn run(command: Command) {
   match command {
     :fit(points, options) => fit(points, options)
     :list(file) => io.write_stdout(reports.listing(load(file)))
     :position(file, object, center, times) => print_positions(load(file), object, center, times)
     :merge(files, options) => merge(files, options)
+    :extract(file, options) => extract(file, options)
   }
 }
 

@@ -149,3 +149,37 @@ test "whatever fails, a merge adds every file or none" with scenarios {
     check_all_or_nothing("merge b c --into a", reads: ["list a"])
   })
 }
+
+test "an extract has the range's part of each segment, in order" with scenarios {
+  with_tool(() => {
+    prepare(["{fit_plan} a", "{fit_update} a", "{fit_earth} a"])
+    prepare(["extract a --from 2027-03-06 --to 2027-03-08 --out b"])
+    expect output_of("list b").lines() == [
+      "#  object  center  start                 end                   pieces",
+      "1  sail    earth   2027-03-06T00:00:00Z  2027-03-08T00:00:00Z       1",
+      "2  earth   sun     2027-03-06T00:00:00Z  2027-03-07T00:00:00Z       1",
+    ]
+    expect output_of("position b sail sun 2027-03-07")
+      == output_of("position a sail sun 2027-03-07")
+    expect run_command("position b sail earth 2027-03-08T00:00:00.000001Z").exit_code == 1
+  })
+}
+
+test "an extract is never empty, and never replaces a file" with scenarios {
+  with_tool(() => {
+    prepare(["{fit_plan} a"])
+    before = read_file_bytes("a")
+    expect run_command("extract a --from 2028-01-01 --to 2028-01-02 --out b")
+      == refusal(1, "a has nothing from 2028-01-01T00:00:00Z to 2028-01-02T00:00:00Z")
+    expect run_command("extract a --from 2027-03-05 --to 2027-03-04 --out b").exit_code == 2
+    expect run_command("extract a --from 2027-03-04 --to 2027-03-05 --out a").exit_code == 2
+    expect read_file_bytes("a") == before and read_file_bytes("b") is none
+  })
+}
+
+test "whatever fails, an extract is whole or isn't there" with scenarios {
+  with_tool(() => {
+    prepare(["{fit_plan} a"])
+    check_all_or_nothing("extract a --from 2027-03-04 --to 2027-03-05 --out b", reads: ["list b"])
+  })
+}
