@@ -13,7 +13,7 @@ pub type Tolerance = F64 where it > 0.0 and it.is_finite(), "has to be a distanc
 
 pub data Limits { tolerance: Tolerance, max_degree: Degree }
 
-// Even a straight line between two neighboring points missed them, by rounding alone.
+// Even a piece for just two points missed them, by rounding alone.
 pub data TooPrecise { span: Span }
 
 pub TooPrecise is Shown {
@@ -51,18 +51,24 @@ fn fit_piece(track: Track, first: Int, last: Int, limits: Limits) -> Piece? {
   })
 
   span = track.span_between(first, last)
-  in_between = guides(track, span, limits.max_degree).map(guide => {
-    Target {
-      time: guide.time,
-      position: guide.position,
-      allowance: limits.tolerance + guide.uncertainty,
+  estimates = guides(track, span, limits.max_degree)
+  var slack: F64 = limits.tolerance
+  while slack.is_finite() {
+    in_between = estimates.map(guide => {
+      Target { time: guide.time, position: guide.position, allowance: slack + guide.uncertainty }
+    })
+
+    if shortest_series(span, copy targets + in_between, limits.max_degree) is some(piece) {
+      return piece
     }
-  })
 
-  if shortest_series(span, targets + in_between, limits.max_degree) is some(piece) { return piece }
+    if last - first > 1 { break }
 
-  // Two neighbors can't be divided any further, so a straight line joins them.
-  if last - first == 1 { shortest_series(span, targets, 1) } else { none }
+    // Two neighbors can't be divided any further, so the estimates between them have to give way.
+    slack *= 4.0
+  }
+
+  none
 }
 
 // Neighboring pieces share the point where they meet, so they leave no time uncovered.

@@ -35,8 +35,15 @@ test "a span is divided at a sharp turn" {
     == [(100, 2), (200, 2)]
 }
 
+test "a tolerance that's finer than rounding is met where points can be hit exactly" {
+  track = track_of(List.filled_by(50, i => i * 10), orbit)
+  segment = fit_sail(track, 1e-20)
+  expect track.points.all(point => segment.position(point.time) == point.position)
+}
+
 test "a tolerance that rounding alone breaks is refused" {
-  expect fit_sail(track_of(List.filled_by(50, i => i * 10), orbit), 1e-20) fails TooPrecise { .. }
+  lopsided = track_of([0, 10], tick => vec3(if tick == 0 { 1e9 } else { 1e-9 }, 0.0, 0.0))
+  expect fit_sail(lopsided, 1e-20) fails TooPrecise { .. }
   huge = track_of([-1, 1], tick => vec3(F64(tick) * F64.max_value(), 0.0, 0.0))
   expect fit_sail(huge, 1.0) fails TooPrecise { .. }
 }
@@ -78,4 +85,12 @@ test "rounded points in bunches don't make the path swing between them" {
   // just passes through these points strays by 900 million.
   ticks = [0, 1, 2, 3, 4, 5, 1000, 1001, 1002, 1003, 1004, 1005]
   expect largest_stray(ticks, 0.001, tick => vec3((F64(tick) * 7.377).round_to(1), 0.0, 0.0)) < 25.0
+}
+
+test "a degree that's too low for the tolerance still bends with the path" {
+  // Straight lines between these points would stray by 3 km.
+  segment = fit_sail(track_of(List.filled_by(21, i => i * 60), orbit), 0.001, 2)
+  for tick in 0..=1200 {
+    expect (segment.position(Time(tick)) - orbit(tick)).length() < 0.02
+  }
 }
