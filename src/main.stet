@@ -35,7 +35,7 @@ data Fit {
   object: Body,          // the body whose path this is
   center: Body,          // the body that it's measured from
   tolerance: Tolerance,  // how far the fit may be from any point
-  degree: Degree = 12,   // the highest degree to use, from 1 to 32
+  degree: Degree = 12,   // the highest degree to use
   into: cli.File,        // the file to add to, which is made if it's missing
 } where object != center, "an object can't be its own center"
 
@@ -86,6 +86,9 @@ fn fit(points: cli.FileOrDash, options: Fit) {
 
   add_segments(options.into, [segment])
   io.write_stdout(reports.fit_summary(track, segment))
+  if reports.fit_warning(track, segment, options.tolerance) is some(warning) {
+    Log.line("sail: warning: {system.unquoted_line(warning)}")
+  }
 }
 
 fn locate(segments: [Segment], query: Query) -> Vector {

@@ -183,3 +183,13 @@ test "whatever fails, an extract is whole or isn't there" with scenarios {
     check_all_or_nothing("extract a --from 2027-03-04 --to 2027-03-05 --out b", reads: ["list b"])
   })
 }
+
+test "a table that's too sparse is fitted, with a warning" with scenarios {
+  with_tool(() => {
+    write_file("plan.csv", "time,x,y,z\n2027-03-01,0,0,0\n2027-03-09,8,0,0\n")
+    outcome = run_command("{fit_plan} a")
+    place = "between the points at 2027-03-01T00:00:00Z and 2027-03-09T00:00:00Z"
+    expect outcome.exit_code == 0
+    expect outcome.stderr == "sail: warning: {place}, the path may be off by about 8 km\n"
+  })
+}

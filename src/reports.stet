@@ -1,8 +1,10 @@
 // What the commands print.
 import printf
 import unicode
+import ./estimates { estimate }
 import ./pieces { distance }
 import ./segments { Segment }
+import ./times { Time }
 import ./tracks { Point, Track }
 
 pub fn fit_summary(track: Track, segment: Segment) -> Text {
@@ -16,6 +18,31 @@ pub fn fit_summary(track: Track, segment: Segment) -> Text {
   pieces = segment.pieces.size.with_noun("piece", "pieces")
   error = printf.format_double(largest_error, 'g', 3)
   "fitted {track.points.size.with_commas()} points with {pieces}; the largest error is {error} km\n"
+}
+
+// Estimates err on the safe side, so a doubt of a few tolerances is no reason to warn.
+const doubt_to_warn_of = 10.0
+
+// The tolerance only binds the fit at the points. This names the two points that it's most likely
+// to be far off between, if there are any.
+pub fn fit_warning(track: Track, segment: Segment, tolerance: F64) -> Text? {
+  proved require every point in track.points { segment.span.has(point.time) }
+
+  var largest_doubt = 0.0, worst = track.span_between(0, 1)
+  for i in 1..track.points.size {
+    span = track.span_between(i - 1, i)
+    middle = Time((Int(span.start) + Int(span.end)).floor_div(2))
+    guess = estimate(track, middle)
+    doubt = distance(segment.position(middle), guess.position) + guess.uncertainty
+    if doubt > largest_doubt {
+      largest_doubt = doubt
+      worst = span
+    }
+  }
+
+  if largest_doubt <= doubt_to_warn_of * tolerance { return none }
+  amount = printf.format_double(largest_doubt, 'g', 2)
+  "between the points at {worst.start} and {worst.end}, the path may be off by about {amount} km"
 }
 
 pub fn listing(segments: [Segment]) -> Text {
