@@ -1,0 +1,120 @@
+#!/usr/bin/env python3
+"""Takes the built program through a year's mission, and checks it against Kepler orbits and against
+a second reader of the file, which follows FORMAT.md."""
+import datetime
+import math
+import os
+import pathlib
+import struct
+import subprocess
+import zlib
+
+DAY = 86_400
+START = 1_798_761_600  # 2027-01-01, in seconds since 1970
+TOLERANCE = 0.001
+
+
+def stamp(seconds):
+    return (datetime.datetime(2027, 1, 1) + datetime.timedelta(seconds=seconds)).isoformat() + "Z"
+
+
+def kepler(axis, eccentricity, gravity):
+    def position(seconds):
+        mean = anomaly = math.sqrt(gravity / axis**3) * seconds
+        for _ in range(6):
+            error = anomaly - eccentricity * math.sin(anomaly) - mean
+            anomaly -= error / (1 - eccentricity * math.cos(anomaly))
+        across = axis * math.sqrt(1 - eccentricity**2) * math.sin(anomaly)
+        return axis * (math.cos(anomaly) - eccentricity), 0.8 * across, 0.6 * across
+
+    return position
+
+
+def sail(*arguments, table="", exit_code=0):
+    run = subprocess.run([os.environ["PROGRAM"], *arguments], input=table, capture_output=True, text=True)
+    assert run.returncode == exit_code, (arguments[:4], run.returncode, run.stderr)
+    assert (run.stdout if exit_code else run.stderr) == "", run.stderr
+    return run.stdout + run.stderr
+
+
+def fit(file, name, center, path, times):
+    table = "time,x,y,z\n" + "".join("%s,%.6f,%.6f,%.6f\n" % (stamp(t), *path(t)) for t in times)
+    sail("fit", "-", "--object", name, "--center", center, "--tolerance", str(TOLERANCE),
+         "--into", file, table=table)
+    assert os.path.getsize(file) * 10 < len(table)
+
+
+def positions(file, name, center, times):
+    rows = sail("position", file, name, center, *map(stamp, times)).splitlines()[1:]
+    assert [row.split(",")[0] for row in rows] == [stamp(t) for t in times]
+    return [tuple(map(float, row.split(",")[1:])) for row in rows]
+
+
+def read_segments(file):
+    """Returns each segment's bodies and pieces. A piece has its times and its coefficients' bytes."""
+    data, at = pathlib.Path(file).read_bytes(), 0
+
+    def take(layout):
+        nonlocal at
+        (value,) = struct.unpack_from("<" + layout, data, at)
+        at += struct.calcsize("<" + layout)
+        return value
+
+    assert take("8s") == b"SAILSEGS" and take("I") == 1
+    assert data[-4:] == struct.pack("<I", zlib.crc32(data[:-4]))
+    segments, directory = [], take("Q")
+    while directory:
+        at = directory
+        directory = take("Q")
+        entries = [(take(f"{take('I')}s"), take(f"{take('I')}s"), take("q"), take("q"), take("Q"))
+                   for _ in range(take("I"))]
+        for name, center, _, _, link in entries:
+            at = link
+            pieces, start = [], take("q")
+            for _ in range(take("Q")):
+                end = take("q")
+                pieces.append((start, end, take(f"{24 * take('I')}s")))
+                start = end
+            segments.append((name.decode(), center.decode(), pieces))
+    return segments
+
+
+def evaluate(pieces, seconds):
+    micros = (START + seconds) * 10**6
+    start, end, raw = [piece for piece in pieces if piece[0] <= micros <= piece[1]][-1]
+    angle = math.acos((2 * micros - start - end) / (end - start))
+    axes = zip(*struct.iter_unpack("<3d", raw))
+    return [sum(term * math.cos(k * angle) for k, term in enumerate(axis)) for axis in axes]
+
+
+earth, plan, update = kepler(1.496e8, 0.0167, 1.327e11), kepler(42e3, 0.3, 398600), kepler(43e3, 0.3, 398600)
+fit("earth", "earth", "sun", earth, range(0, 365 * DAY + 1, 3600))
+fit("plan", "sail", "earth", plan, range(0, 365 * DAY + 1, 120))
+fit("update", "sail", "earth", update, range(100 * DAY, 110 * DAY + 1, 120))
+
+# Forty copies of the Earth push the sail's segments into a second directory.
+sail("merge", *["earth"] * 40, "plan", "update", "--into", "mission")
+whole = read_segments("mission")
+assert [segment[:2] for segment in whole] == [("earth", "sun")] * 40 + [("sail", "earth")] * 2
+
+supplied = range(0, 365 * DAY, 120 * 257)
+for t in supplied:
+    assert math.dist(evaluate(whole[40][2], t), [round(x, 6) for x in plan(t)]) <= TOLERANCE, t
+
+# These times fall between the supplied points. Each of the two links adds an error.
+between = range(1, 365 * DAY, 10_007)
+for t, found in zip(between, positions("mission", "sail", "sun", between)):
+    newest = update if 100 * DAY <= t <= 110 * DAY else plan
+    assert math.dist(found, [a + b for a, b in zip(newest(t), earth(t))]) <= 2 * TOLERANCE, t
+
+first, last = 95 * DAY + 1234, 105 * DAY + 4321
+sail("extract", "mission", "--from", stamp(first), "--to", stamp(last), "--out", "part")
+part = read_segments("part")
+assert len(part) == len(whole) and os.path.getsize("part") * 5 < os.path.getsize("mission")
+for kept, original in zip(part, whole):
+    assert set(kept[2]) <= set(original[2])
+
+inside = [*range(first, last, 433), last]
+assert positions("part", "sail", "sun", inside) == positions("mission", "sail", "sun", inside)
+assert f"missing link: sail -> earth (ends {stamp(last)})" in sail(
+    "position", "part", "sail", "earth", stamp(last + 1), exit_code=1)
