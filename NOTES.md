@@ -13,3 +13,16 @@
 5. Extracting a date range changes no position inside it, by even a bit.
 6. No command loses a segment that I stored, even in a crash or beside another run.
 7. A damaged file is refused, and never read as another path.
+
+## Other rules
+- The tolerance is a straight-line distance, and not a limit on each axis.
+- A table needs at least two rows, with rising times. Its columns may come in any order, and others are ignored.
+- A segment covers all the time from its table's first row to its last. To leave a hole uncovered, fit the two sides separately.
+- `fit` warns when it estimates that the path may be off by over ten tolerances between two points. It still saves the segment, and exits with 0.
+- Where two pieces meet, the path may jump by up to twice the tolerance.
+- Names ignore the case of ASCII letters, and are otherwise compared exactly.
+- A newer segment wins even if it has another center, and even if that center's own link is missing.
+- A body's position from itself is always zero, and needs no segment.
+- `position` prints nothing unless every time has a position, and reports the first that doesn't.
+- A file can't be merged into itself. Merging a file twice adds its segments twice.
+- An extract may be only partly covered, but one that would be empty is refused.
