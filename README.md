@@ -49,7 +49,7 @@ These are about segments in memory, after they're read and before they're writte
 
 - A fit covers the time from the first point to the last, and gives back every point within the tolerance. This holds because each piece is checked against its points on every run, and divided if it misses. That a fit is found at all is only tested.
 - Adding a segment overrides its object's link throughout its span, and changes no other link.
-- A body has a link at just the times that its segments cover. No segment or polynomial is ever evaluated outside its span.
+- A body has a link at just the times that its segments cover. No segment or stored polynomial is ever evaluated outside its span.
 - The route that a position takes follows each body's newest link, from both ends to one common body.
 - Inside its range, an extract gives the same positions as the whole file, to the last bit. Its coefficients are copies, and it covers no time outside the range.
 

@@ -11,6 +11,11 @@ pub data Link { object: Body, center: Body, offset: Vector }
 
 pub fn link_at(segment: Segment, at: Time) -> Link? {
   claim (result is not none) == (segment.span.start <= at <= segment.span.end)
+  claim if result is some(link) {
+    link.object == segment.object
+      and link.center == segment.center
+      and identical(link.offset, segment.position(at))
+  }
 
   if not segment.span.has(at) { return none }
   Link { object: segment.object, center: segment.center, offset: segment.position(at) }
