@@ -50,42 +50,106 @@ test "a sum that overflows isn't a position" {
   expect ask(segments, "a", "c", 0) == :too_far
 }
 
-// A plain model. It returns the body at the top of a chain, and the position from it, or none for a
-// loop.
-fn from_top(segments: [Segment], name: Str, at: Time) -> (Text, Vector)? {
-  var top: Text = name, total = vec3(0.0, 0.0, 0.0)
-  for _ in Name.all {
-    var winner = -1
-    for i, segment in segments {
-      if segment.object.name == top and segment.span.start <= at <= segment.span.end { winner = i }
-    }
-
-    if winner < 0 { return (top, total) }
-    total += segments[winner].position(at)
-    top = segments[winner].center.name
-  }
-
-  none
-}
-
-test "positions match a plain model" (sketches: [Sketch], tick: Tick) {
-  segments = segments_of(sketches)
-  for object in Name.all {
-    for center in Name.all {
-      answer = ask(segments, object.name, center.name, tick)
-      match (
-        from_top(segments, object.name, Time(tick)),
-        from_top(segments, center.name, Time(tick)),
-      ) {
-        (some(a), some(b)) if a.0 == b.0 => {
-          expect answer is :found(offset) and (offset - (a.1 - b.1)).length() < 1e-9
-        }
-        (some(a), some(b)) => { expect answer == :missing_link(body(a.0), body(b.0)) }
-        (none, none) => if answer is :found(offset) {
-          expect ask(segments, center.name, object.name, tick) == :found(offset * -1.0)
-        }
-        else => { expect answer is :missing_link(_, _) }
+// The link that each body has at a time, found by a plain scan.
+fn winning_links(segments: [Segment], at: Time) -> List<Link> {
+  var winners = Map<Text, Link>()
+  for segment in segments {
+    if segment.span.start <= at <= segment.span.end {
+      winners[segment.object.name] = Link {
+        object: segment.object,
+        center: segment.center,
+        offset: segment.position(at),
       }
     }
   }
+
+  winners.values()
+}
+
+// The bodies that a walk passes, the links that it takes, and where its first body is from its
+// last.
+data Walk { bodies: List<Body>, links: List<Link> = [], offset: Vector = vec3(0.0, 0.0, 0.0) }
+
+fn Walk.then(self, link: Link, next: Body, offset: Vector) -> Walk {
+  Walk { bodies: @bodies + [next], links: @links + [link], offset: @offset + offset }
+}
+
+// A plain model, which knows nothing of chains. It tries every way to walk from the object to the
+// center, taking links in either direction and passing no body twice.
+fn walks_between(links: [Link], object: Body, center: Body) -> List<Walk> {
+  var walks = List<Walk>(), pending: List<Walk> = [Walk { bodies: [object] }]
+  while pending.pop() is some(walk) {
+    here = walk.bodies[walk.bodies.size - 1]
+    if here == center {
+      walks.push(walk)
+      continue
+    }
+
+    for link in links {
+      if link.object == here and not walk.bodies.has(link.center) {
+        pending.push(walk.then(link, link.center, link.offset))
+      }
+
+      if link.center == here and not walk.bodies.has(link.object) {
+        pending.push(walk.then(link, link.object, -link.offset))
+      }
+    }
+  }
+
+  walks
+}
+
+// The last new body that's reached by following links from `start`.
+fn top_above(links: [Link], start: Body) -> Body {
+  var passed: List<Body> = [start]
+  for _ in links {
+    for link in links {
+      if link.object == passed.last() { _ = passed.push_unique(link.center) }
+    }
+  }
+
+  passed[passed.size - 1]
+}
+
+// Every answer is fixed by how many walks there are. A loop gives two, which part where they reach
+// it and meet again where they leave it.
+fn check_every_pair(segments: [Segment], at: Time) {
+  links = winning_links(segments, at)
+  bodies = Name.all.map(name => body(name.name))
+  for object in bodies {
+    for center in bodies {
+      answer = position(segments, Query { object, center, at })
+      match walks_between(links, object, center)[..] {
+        [] => {
+          expect answer == :missing_link(top_above(links, object), top_above(links, center))
+        }
+        [walk] => {
+          expect answer is :found(offset) and (offset - walk.offset).length() < 1e-9
+        }
+        [one, other] => {
+          own_links = one.links.filter(link => not other.links.has(link))
+          parting = one.links.find(own_links[0]) else panic("that's one of its links")
+          expect answer == :ambiguous(one.bodies[parting], one.bodies[parting + own_links.size])
+        }
+        else => panic("each body has one link, so there are two walks at most")
+      }
+    }
+  }
+}
+
+test "positions match a plain model" (sketches: [Sketch], tick: Tick) {
+  check_every_pair(segments_of(sketches), Time(tick))
+}
+
+test "every way to link four bodies matches the model, loops and all" {
+  var segments = List<Segment>()
+  for i, object in Name.all {
+    // Choosing the object itself leaves it without a link. No two sums of these offsets are equal.
+    center = each(Name.all)
+    if center != object {
+      segments.push(still_segment(object.name, center.name, 0, 1, F64(10.pow(i))))
+    }
+  }
+
+  check_every_pair(segments, Time(0))
 }
