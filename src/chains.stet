@@ -1,5 +1,7 @@
 // Finds one body's position from another by chaining links. Time only matters in `links_at`, so
 // two files that have the same links at a time give the same positions then.
+part proofs/chains
+
 import vectors { Vec3 }
 import ./bodies { Body }
 import ./pieces { Vector }
@@ -51,11 +53,14 @@ pub proof fn links_need_coverage(segments: [Segment], object: Body, at: Time) {
 // Follows links from a body to its center, to that one's center and so on. It stops where there's
 // no link, or before one that would close a loop.
 fn climb(links: [Link], start: Body) -> List<Link> {
-  claim is_chain(links, start, result)
+  claim is_whole_chain(links, start, result)
 
   var chain = List<Link>(), body = start, visited = Set<Text>()
   while newest(links, body) is some(link) {
     invariant is_chain(links, start, chain) and body == body_after(start, chain, chain.size)
+    invariant every name in visited {
+      any i in 0..chain.size { chain[i].object.name == name }
+    }
 
     visited.add(body.name)
     if visited.has(link.center.name) { break }
@@ -80,6 +85,58 @@ spec fn is_chain(links: [Link], start: Body, chain: [Link]) -> Bool {
   }
 }
 
+spec fn end_of(start: Body, chain: [Link]) -> Body {
+  if chain.last() is some(link) { link.center } else { start }
+}
+
+spec fn passes(start: Body, chain: [Link], body: Body) -> Bool {
+  body == start or any link in chain { link.center == body }
+}
+
+// The chain ends at a body that has no link, or whose link leads back into the chain.
+spec fn is_whole_chain(links: [Link], start: Body, chain: [Link]) -> Bool {
+  is_chain(links, start, chain)
+    and if newest(links, end_of(start, chain)) is some(link) { passes(start, chain, link.center) }
+}
+
+spec fn leads_to(links: [Link], start: Body, body: Body) -> Bool {
+  any chain: List<Link> {
+    is_chain(links, start, chain) and end_of(start, chain) == body
+  }
+}
+
+// The chain stops at its first body that `other` leads to, so it has no link to spare.
+spec fn is_approach(links: [Link], start: Body, chain: [Link], other: Body) -> Bool {
+  is_chain(links, start, chain)
+    and leads_to(links, other, end_of(start, chain))
+    and every link in chain { not leads_to(links, other, link.object) }
+}
+
+spec fn first_meets_at(links: [Link], start: Body, other: Body, body: Body) -> Bool {
+  any chain: List<Link> {
+    is_approach(links, start, chain, other) and end_of(start, chain) == body
+  }
+}
+
+spec fn is_top(links: [Link], start: Body, body: Body) -> Bool {
+  any chain: List<Link> {
+    is_whole_chain(links, start, chain) and end_of(start, chain) == body
+  }
+}
+
+// These are the links between two bodies: just those that take each to the same body.
+spec fn is_route(links: [Link], object: Body, center: Body, up: [Link], down: [Link]) -> Bool {
+  is_approach(links, object, up, center)
+    and is_approach(links, center, down, object)
+    and end_of(object, up) == end_of(center, down)
+}
+
+spec fn are_apart(links: [Link], object: Body, center: Body) -> Bool {
+  every body: Body {
+    not (leads_to(links, object, body) and leads_to(links, center, body))
+  }
+}
+
 // What becomes of the chains that start from an object and from a center.
 pub type Route =
   | joined(up: List<Link>, down: List<Link>)   // They meet, after these links.
@@ -87,23 +144,66 @@ pub type Route =
   | looped(Body, Body)                         // They enter one loop at different bodies.
 
 pub fn route(links: [Link], object: Body, center: Body) -> Route {
-  claim if result is :joined(up, down) {
-    is_chain(links, object, up)
-      and is_chain(links, center, down)
-      and body_after(object, up, up.size) == body_after(center, down, down.size)
+  claim if result is :joined(up, down) { is_route(links, object, center, up, down) }
+
+  // A link is reported missing just when no body is above both.
+  claim (result is :apart(_, _)) == are_apart(links, object, center)
+  claim if result is :apart(object_top, center_top) {
+    is_top(links, object, object_top) and is_top(links, center, center_top)
+  }
+
+  // A loop is reported just when the two would first meet at different bodies.
+  claim if result is :looped(first, second) {
+    first != second
+      and first_meets_at(links, object, center, first)
+      and first_meets_at(links, center, object, second)
   }
 
   object_chain = climb(links, object)
   center_chain = climb(links, center)
   above_object = [object] + object_chain.map(link => link.center)
   above_center = [center] + center_chain.map(link => link.center)
+  proof whole_chain_has_every_body(links, object, object_chain)
+  proof whole_chain_has_every_body(links, center, center_chain)
+  prove every body: Body { above_object.has(body) == leads_to(links, object, body) }
+  prove every body: Body { above_center.has(body) == leads_to(links, center, body) }
   (some(i), some(j)) = (
     above_object.find_where(body => above_center.has(body)),
     above_center.find_where(body => above_object.has(body)),
   ) else return :apart(above_object[object_chain.size], above_center[center_chain.size])
 
+  prove is_approach(links, object, object_chain[..i], center)
+    and end_of(object, object_chain[..i]) == above_object[i]
+  prove is_approach(links, center, center_chain[..j], object)
+    and end_of(center, center_chain[..j]) == above_center[j]
   if above_object[i] != above_center[j] { return :looped(above_object[i], above_center[j]) }
   :joined(object_chain[..i], center_chain[..j])
+}
+
+// Whenever there's a route it's the one taken, whatever other links are missing or form a loop.
+pub proof fn every_route_is_found(
+  links: [Link],
+  object: Body,
+  center: Body,
+  up: [Link],
+  down: [Link],
+) {
+  require is_route(links, object, center, up, down)
+  claim route(links, object, center) is :joined(found_up, found_down)
+    and identical(found_up[..], up)
+    and identical(found_down[..], down)
+
+  prove every chain: List<Link> {
+    if is_approach(links, object, chain, center) { identical(chain[..], up) }
+  } by {
+    approach_is_unique(links, object, center, chain, up)
+  }
+
+  prove every chain: List<Link> {
+    if is_approach(links, center, chain, object) { identical(chain[..], down) }
+  } by {
+    approach_is_unique(links, center, object, chain, down)
+  }
 }
 
 fn total_offset(chain: [Link]) -> Vector {
