@@ -54,6 +54,7 @@ pub proof fn links_need_coverage(segments: [Segment], object: Body, at: Time) {
 // no link, or before one that would close a loop.
 fn climb(links: [Link], start: Body) -> List<Link> {
   claim is_whole_chain(links, start, result)
+  claim terminates
 
   var chain = List<Link>(), body = start, visited = Set<Text>()
   while newest(links, body) is some(link) {
@@ -61,6 +62,9 @@ fn climb(links: [Link], start: Body) -> List<Link> {
     invariant every name in visited {
       any i in 0..chain.size { chain[i].object.name == name }
     }
+
+    invariant not visited.has(body.name)
+    decreases links.count(other => not visited.has(other.object.name))
 
     visited.add(body.name)
     if visited.has(link.center.name) { break }
@@ -146,6 +150,13 @@ pub type Route =
 pub fn route(links: [Link], object: Body, center: Body) -> Route {
   claim if result is :joined(up, down) { is_route(links, object, center, up, down) }
 
+  // If there's a route it's the one taken, whatever other links are missing or form a loop.
+  claim every up: List<Link> {
+    every down: List<Link> {
+      if is_route(links, object, center, up, down) { identical(result, Route.joined(up, down)) }
+    }
+  }
+
   // A link is reported missing just when no body is above both.
   claim (result is :apart(_, _)) == are_apart(links, object, center)
   claim if result is :apart(object_top, center_top) {
@@ -176,39 +187,28 @@ pub fn route(links: [Link], object: Body, center: Body) -> Route {
     and end_of(object, object_chain[..i]) == above_object[i]
   prove is_approach(links, center, center_chain[..j], object)
     and end_of(center, center_chain[..j]) == above_center[j]
+  proof approach_is_unique(links, object, object_chain[..i], center)
+  proof approach_is_unique(links, center, center_chain[..j], object)
   if above_object[i] != above_center[j] { return :looped(above_object[i], above_center[j]) }
   :joined(object_chain[..i], center_chain[..j])
 }
 
-// Whenever there's a route it's the one taken, whatever other links are missing or form a loop.
-pub proof fn every_route_is_found(
-  links: [Link],
-  object: Body,
-  center: Body,
-  up: [Link],
-  down: [Link],
-) {
-  require is_route(links, object, center, up, down)
-  claim route(links, object, center) is :joined(found_up, found_down)
-    and identical(found_up[..], up)
-    and identical(found_down[..], down)
-
-  prove every chain: List<Link> {
-    if is_approach(links, object, chain, center) { identical(chain[..], up) }
-  } by {
-    approach_is_unique(links, object, center, chain, up)
-  }
-
-  prove every chain: List<Link> {
-    if is_approach(links, center, chain, object) { identical(chain[..], down) }
-  } by {
-    approach_is_unique(links, center, object, chain, down)
-  }
+// Adds a chain's offsets from its first link on, rounding as 64-bit numbers do.
+spec fn sum_of(chain: [Link]) -> Vector {
+  last = chain.last() else return Vec3.zero()
+  sum_of(chain[..chain.size - 1]) + last.offset
 }
 
 fn total_offset(chain: [Link]) -> Vector {
+  claim identical(result, sum_of(chain))
+
   var total: Vector = Vec3.zero()
-  for link in chain { total += link.offset }
+  for i, link in chain {
+    invariant identical(total, sum_of(chain[..i]))
+
+    total += link.offset
+  }
+
   total
 }
 
@@ -231,6 +231,35 @@ fn answer_from(links: [Link], object: Body, center: Body) -> Answer {
 
 pub data Query { object: Body, center: Body, at: Time }
 
+// The position is the sum of the links on the way up, less those on the way down.
+pub spec fn is_sum_of_links(links: [Link], object: Body, center: Body, offset: Vector) -> Bool {
+  any up: List<Link> {
+    any down: List<Link> {
+      is_route(links, object, center, up, down) and identical(offset, sum_of(up) - sum_of(down))
+    }
+  }
+}
+
 pub fn position(segments: [Segment], query: Query) -> Answer {
+  spec links = links_at(segments, query.at)
+
+  // Every position is the sum of the links between the two bodies.
+  claim if result is :found(offset) {
+    offset.is_finite() and is_sum_of_links(links, query.object, query.center, offset)
+  }
+
+  // Every such sum is given, unless it overflows.
+  claim every sum: Vector {
+    if is_sum_of_links(links, query.object, query.center, sum) {
+      identical(result, if sum.is_finite() { Answer.found(sum) } else { Answer.too_far })
+    }
+  }
+
+  // A link is reported missing just when no body is above both, and the tops are where links end.
+  claim (result is :missing_link(_, _)) == are_apart(links, query.object, query.center)
+  claim if result is :missing_link(object_top, center_top) {
+    is_top(links, query.object, object_top) and is_top(links, query.center, center_top)
+  }
+
   answer_from(links_at(segments, query.at), query.object, query.center)
 }

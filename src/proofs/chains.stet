@@ -34,11 +34,20 @@ proof fn chains_agree(links: [Link], start: Body, one: [Link], other: [Link], co
   if count > 0 { chains_agree(links, start, one, other, count - 1) }
 }
 
-proof fn approach_is_unique(links: [Link], start: Body, other: Body, a: [Link], b: [Link]) {
+proof fn approaches_agree(links: [Link], start: Body, other: Body, a: [Link], b: [Link]) {
   require is_approach(links, start, a, other), is_approach(links, start, b, other)
   claim identical(a, b)
 
   chains_agree(links, start, a, b, min(a.size, b.size))
   if a.size < b.size { prove b[a.size].object == end_of(start, a) }
   if b.size < a.size { prove a[b.size].object == end_of(start, b) }
+}
+
+proof fn approach_is_unique(links: [Link], start: Body, chain: [Link], other: Body) {
+  require is_approach(links, start, chain, other)
+  claim every rival: List<Link> {
+    if is_approach(links, start, rival, other) { identical(rival[..], chain) }
+  } by {
+    approaches_agree(links, start, other, rival, chain)
+  }
 }
