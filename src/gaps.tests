@@ -45,11 +45,121 @@ test "bodies that are unknown, or never joined" {
     == "nothing joins earth to mars; earth -> sun (ends 02)"
 }
 
-test "a missing link always has a description" (
+// The center of the last segment that covers a body at a tick.
+fn center_at(segments: [Segment], name: Str, tick: Int) -> Text? {
+  var center: Text? = none
+  for segment in segments {
+    if segment.object.name == name and Int(segment.span.start) <= tick <= Int(segment.span.end) {
+      center = segment.center.name
+    }
+  }
+
+  center
+}
+
+// A link that a body has at some other time, and how a message words it.
+data Neighbor { center: Text, words: Text }
+
+// A plain model of a gap. It steps away from `tick` in each direction until the body has a link.
+fn neighbors(segments: [Segment], name: Str, tick: Int) -> List<Neighbor> {
+  reach = 12 + segments.sum(segment => Int(segment.span.end) - Int(segment.span.start))
+  var found = List<Neighbor>()
+  for (direction, verb) in [(-1, "ends"), (1, "starts")] {
+    for steps in 1..=reach {
+      other = tick + direction * steps
+      if center_at(segments, name, other) is some(center) {
+        found.push(Neighbor { center, words: "{name} -> {center} ({verb} {Time(other)})" })
+        break
+      }
+    }
+  }
+
+  found
+}
+
+// Whether giving each of these bodies one of its neighboring links would yield a position, which
+// none of them could be left out of.
+fn is_mended_by(segments: [Segment], query: Query, names: [Text]) -> Bool {
+  tick = Int(query.at)
+  var repairs: List<List<Segment>> = [[]]
+  for name in names {
+    repairs = repairs.flat_map(repair => neighbors(segments, name, tick).map(neighbor => {
+      repair + [still_segment(name, neighbor.center, tick, tick + 1, 0.0)]
+    }))
+  }
+
+  repairs.any(repair => {
+    position(segments + repair, query) is :found(_) and repair.all(spared => {
+      position(segments + repair.filter(added => added != spared), query) is :missing_link(_, _)
+    })
+  })
+}
+
+fn check_message(segments: [Segment], query: Query) {
+  :missing_link(object_top, center_top) = position(segments, query) else return
+  message = describe(segments, query, object_top, center_top)
+  mentioned = segments.flat_map(segment => [segment.object, segment.center])
+  if [query.object, query.center].first_where(body => not mentioned.has(body)) is some(unknown) {
+    expect message == "no segment mentions {unknown}"
+    return
+  }
+
+  var parts = message.split_text("; ").map(part => Text(part))
+  is_unjoined = parts[0] == "nothing joins {object_top} to {center_top}"
+  if is_unjoined { parts.remove(0) }
+
+  // Each link that's named is missing then, and has the nearest times that it isn't.
+  tick = Int(query.at)
+  named = parts.map(part => Text(part.cut(' ').0))
+  for i, name in named {
+    expect center_at(segments, name, tick) is none and named.find(name) == i
+    expect parts[i] == neighbors(segments, name, tick).map(neighbor => neighbor.words).join(" or ")
+  }
+
+  tops_with_gaps = [object_top.name, center_top.name].filter(name => {
+    center_at(segments, name, tick) is none and not neighbors(segments, name, tick).is_empty()
+  })
+
+  if is_unjoined {
+    expect named == tops_with_gaps
+  } else {
+    // They include a link where a chain stopped, and they're just what it would take.
+    expect named.any(name => tops_with_gaps.has(name))
+    expect is_mended_by(segments, query, named)
+  }
+}
+
+fn check_every_message(segments: [Segment], tick: Int) {
+  for object in Name.all {
+    for center in Name.all {
+      check_message(segments, Query {
+        object: body(object.name),
+        center: body(center.name),
+        at: Time(tick),
+      })
+    }
+  }
+}
+
+test "a message names links that are missing, with the right times" (
   sketches: [Sketch],
-  object: Name,
-  center: Name,
   tick: Tick,
 ) {
-  expect missing(segments_of(sketches), object.name, center.name, tick) != ""
+  check_every_message(segments_of(sketches), tick)
+}
+
+test "so does every message about three segments of three bodies, ties and all" {
+  spans = [(-4, -2), (-3, -2), (-3, -1), (-1, 0), (2, 3), (2, 4)]
+  var choices = List<Segment>()
+  for object in ["sail", "moon", "earth"] {
+    for center in ["sail", "moon", "earth"].filter(name => name != object) {
+      for (start, end) in spans { choices.push(still_segment(object, center, start, end, 0.0)) }
+    }
+  }
+
+  // The bodies are alike, so the first segment needn't try every pair of them.
+  first = each(choices[..spans.size])
+  for second in choices {
+    for third in choices { check_every_message([first, second, third], 0) }
+  }
 }
