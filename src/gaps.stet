@@ -16,29 +16,70 @@ fn nearest_links(segments: [Segment], at: Time) -> List<Link> {
   order.filter_map(i => link_at(segments[i], nearest_time(segments[i], at)))
 }
 
-// Names a body's segments on either side of a time. Returns none if it's covered then, or if it has
-// no segments, like the body at the top of a file's chains.
+// The link that a body has at one edge of a gap.
+data Edge { center: Body, time: Time }
+
+// A time when a body has no link, between the nearest times that it does have one.
+data Gap { earlier: Edge?, later: Edge? }
+
+spec fn covers(segment: Segment, body: Body, at: Time) -> Bool {
+  segment.object == body and segment.span.start <= at <= segment.span.end
+}
+
+// The last segment that covers the body at the edge's time has the edge's center.
+spec fn is_link(segments: [Segment], body: Body, edge: Edge) -> Bool {
+  any i in 0..segments.size {
+    covers(segments[i], body, edge.time)
+      and segments[i].center == edge.center
+      and every j in i + 1..segments.size { not covers(segments[j], body, edge.time) }
+  }
+}
+
+// The edges are links that the body really has, and it has none at any time between them.
+spec fn is_gap(segments: [Segment], body: Body, at: Time, gap: Gap) -> Bool {
+  (if gap.earlier is some(edge) { edge.time < at and is_link(segments, body, edge) })
+    and (if gap.later is some(edge) { at < edge.time and is_link(segments, body, edge) })
+    and every segment in segments {
+      if segment.object == body {
+        (gap.earlier is some(edge) and segment.span.end <= edge.time)
+          or (gap.later is some(edge) and edge.time <= segment.span.start)
+      }
+    }
+}
+
+// Returns none if the body is covered then, or if it has no segments, like the body at the top of a
+// file's chains.
+fn gap_at(segments: [Segment], body: Body, at: Time) -> Gap? {
+  claim (result is not none)
+    == (segments.any(segment => segment.object == body)
+      and not segments.any(segment => covers(segment, body, at)))
+  claim if result is some(gap) { is_gap(segments, body, at, gap) }
+
+  var gap = Gap { earlier: none, later: none }
+  for i, segment in segments {
+    invariant is_gap(segments[..i], body, at, gap)
+
+    if segment.object != body { continue }
+    if segment.span.has(at) { return none }
+
+    // Of segments that tie, the newest is chosen.
+    if segment.span.end < at {
+      if gap.earlier is some(edge) and segment.span.end < edge.time { continue }
+      gap.earlier = Edge { center: segment.center, time: segment.span.end }
+    } else {
+      if gap.later is some(edge) and edge.time < segment.span.start { continue }
+      gap.later = Edge { center: segment.center, time: segment.span.start }
+    }
+  }
+
+  if gap.earlier is none and gap.later is none { none } else { gap }
+}
+
 fn describe_gap(segments: [Segment], body: Body, at: Time) -> Text? {
-  own = segments.filter_map(segment => if segment.object == body {
-    (segment.center, segment.span)
-  } else {
-    none
-  })
-
-  if own.is_empty() or own.any(((_, span)) => span.has(at)) { return none }
-
-  // Of segments that tie, the first is chosen, so the newest have to come first.
-  earlier = own.reversed().filter(((_, span)) => span.end < at)
-  later = own.reversed().filter(((_, span)) => span.start > at)
+  gap = try gap_at(segments, body, at)
   var sides = List<Text>()
-  if earlier.max_by(((_, span)) => span.end) is some((center, span)) {
-    sides.push("{body} -> {center} (ends {span.end})")
-  }
-
-  if later.min_by(((_, span)) => span.start) is some((center, span)) {
-    sides.push("{body} -> {center} (starts {span.start})")
-  }
-
+  if gap.earlier is some(edge) { sides.push("{body} -> {edge.center} (ends {edge.time})") }
+  if gap.later is some(edge) { sides.push("{body} -> {edge.center} (starts {edge.time})") }
   sides.join(" or ")
 }
 
