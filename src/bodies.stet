@@ -3,7 +3,7 @@
 pub type Body { pub readonly name: Text } where is_name(name)
 
 fn is_name(text: Str) -> Bool {
-  not text.is_empty()
+  0 < text.size <= u32.max_value()  // The file has 32 bits for a name's size.
     and text == text.trim()
     and text == text.lower_ascii()
     and not text.chars.any(char => char.is_unsafe_to_print())

@@ -87,6 +87,8 @@ pub fn shortest_series(span: Span, targets: [Target], max_degree: Degree) -> Pie
   for degree in 0..=max_degree {
     var coefficients = equations.solve(degree + 1)
     coefficients[0] += origin.position
+    if not coefficients.all(coefficient => coefficient.is_finite()) { continue }
+
     piece = Piece { span, coefficients }
     if targets.all(target => meets(piece, target)) { return piece }
   }

@@ -8,9 +8,12 @@ pub type Vector = Vec3<F64>
 // Unlike `length`, this takes no squares, which could overflow or vanish.
 pub fn distance(a: Vector, b: Vector) -> F64 { (a.x - b.x).hypot(a.y - b.y).hypot(a.z - b.z) }
 
-// `coefficients[k]` multiplies the Chebyshev polynomial of degree k.
+// `coefficients[k]` multiplies the Chebyshev polynomial of degree k. The limits are those of the
+// file, so that no piece can be saved that wouldn't read back.
 pub data Piece { span: Span, coefficients: List<Vector> }
-  where span.start < span.end and coefficients.size > 0
+  where span.start < span.end
+    and 0 < coefficients.size <= u32.max_value()
+    and coefficients.all(coefficient => coefficient.is_finite())
 
 // Maps a span's times onto -1 to 1, where Chebyshev polynomials are used.
 pub fn scaled_time(span: Span, at: Time) -> F64 {

@@ -10,6 +10,7 @@ pub type Segment {
   pub readonly span: Span,
   pub readonly pieces: List<Piece>,
 }
+  claim @object != @center
   claim @pieces.size > 0
   claim @pieces[0].span.start <= @span.start and @span.end <= @pieces[@pieces.size - 1].span.end
   claim every i in 1..@pieces.size { @pieces[i - 1].span.end == @pieces[i].span.start }
@@ -21,6 +22,16 @@ pub fn Segment.of(
   span: Span,
   take pieces: List<Piece>,
 ) -> Segment? {
+  // It refuses nothing that a segment could hold.
+  claim every segment: Segment {
+    if segment.object == object
+        and segment.center == center
+        and segment.span == span
+        and identical(segment.pieces, pieces) {
+      identical(result, some(segment))
+    }
+  }
+
   if object == center or pieces.is_empty() { return none }
   if span.start < pieces[0].span.start or pieces[pieces.size - 1].span.end < span.end {
     return none
