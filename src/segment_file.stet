@@ -1,4 +1,6 @@
 // Writes and reads the binary file that FORMAT.md describes.
+part layout, proofs/segment_file
+
 import crc
 import cursor { Cursor }
 import vectors { vec3 }
@@ -12,66 +14,133 @@ const version: u32 = 1
 const entries_per_directory = 32
 const trailer_size = 4
 
-fn put_time(edit out: List<u8>, at: Time) { out.put_le64(u64.wrap(Int(at))) }
+fn put_time(edit out: List<u8>, at: Time) {
+  claim out == old out + time_bytes(at)
+
+  out.put_le64(u64.wrap(Int(at)))
+}
 
 fn put_body(edit out: List<u8>, body: Body) {
+  claim out == old out + body_bytes(body)
+
   out.put_le32(u32(body.name.size))
   out.extend(body.name)
 }
 
 // Adds a link that leads nowhere yet, and returns where it is.
 fn put_link(edit out: List<u8>) -> Int {
+  claim out == old out + link_bytes(0) and result == old out.size
+
   out.put_le64(0)
   out.size - 8
 }
 
 // Makes an earlier link lead to whatever is added next.
 fn point_here(edit out: List<u8>, link: Int) {
+  require 0 <= link <= out.size - 8
+  claim out == (old out)[..link] + link_bytes(old out.size) + (old out)[link + 8..]
+
   for i, byte in u64(out.size).le_bytes() { out[link + i] = byte }
 }
 
-fn put_pieces(edit out: List<u8>, pieces: [Piece]) {
-  put_time(edit out, pieces[0].span.start)
-  out.put_le64(u64(pieces.size))
-  for piece in pieces {
-    put_time(edit out, piece.span.end)
-    out.put_le32(u32(piece.coefficients.size))
-    for coefficient in piece.coefficients {
-      for number in [coefficient.x, coefficient.y, coefficient.z] { out.put_le64(number.bits()) }
-    }
+fn put_vector(edit out: List<u8>, vector: Vector) {
+  claim out == old out + vector_bytes(vector)
+
+  for number in [vector.x, vector.y, vector.z] { out.put_le64(number.bits()) }
+}
+
+fn put_coefficients(edit out: List<u8>, coefficients: [Vector]) {
+  claim out == old out + coefficients_bytes(coefficients)
+
+  out.put_le32(u32(coefficients.size))
+  for i, coefficient in coefficients {
+    invariant out
+      == old out + u32_bytes(u32.wrap(coefficients.size)) + coefficients[..i].flat_map(vector_bytes)
+
+    put_vector(edit out, coefficient)
   }
 }
 
-// Adds a directory and its data, and returns where its link to the next one is.
-fn put_directory(edit out: List<u8>, segments: [Segment]) -> Int {
-  next_link = put_link(edit out)
-  out.put_le32(u32(segments.size))
-  var data_links = List<Int>()
-  for segment in segments {
+fn put_data(edit out: List<u8>, segment: Segment) {
+  claim out == old out + data_bytes(segment)
+
+  put_time(edit out, segment.pieces[0].span.start)
+  out.put_le64(u64(segment.pieces.size))
+  spec head = out
+  for i, piece in segment.pieces {
+    invariant out == head + segment.pieces[..i].flat_map(piece_bytes)
+
+    put_time(edit out, piece.span.end)
+    put_coefficients(edit out, piece.coefficients)
+  }
+}
+
+// Adds an entry for each segment, and returns where their links are.
+fn put_entries(edit out: List<u8>, segments: [Segment]) -> List<Int> {
+  claim out == old out + segments.flat_map(unlinked_entry_bytes)
+  claim result.size == segments.size
+    and every i, link in result { link == old out.size + entries_size(segments[..=i]) - 8 }
+
+  var links = List<Int>()
+  for done, segment in segments {
+    invariant out == old out + segments[..done].flat_map(unlinked_entry_bytes)
+    invariant out.size == old out.size + entries_size(segments[..done])
+    invariant links.size == done
+      and every i, link in links { link == old out.size + entries_size(segments[..=i]) - 8 }
+
     put_body(edit out, segment.object)
     put_body(edit out, segment.center)
     put_time(edit out, segment.span.start)
     put_time(edit out, segment.span.end)
-    data_links.push(put_link(edit out))
+    links.push(put_link(edit out))
   }
 
+  links
+}
+
+// Adds a directory and its data, and returns where its link to the next one is.
+fn put_directory(edit out: List<u8>, segments: [Segment]) -> Int {
+  claim out == old out + link_bytes(0) + group_bytes(segments, old out.size + 8)
+  claim result == old out.size
+
+  next_link = put_link(edit out)
+  out.put_le32(u32(segments.size))
+  spec head = out
+  prove head == old out + link_bytes(0) + u32_bytes(u32.wrap(segments.size))
+  data_links = put_entries(edit out, segments)
   for i, segment in segments {
+    invariant out == half_linked(head, segments, i)
+
+    proof linking_one_more(head, segments, i)
     point_here(edit out, data_links[i])
-    put_pieces(edit out, segment.pieces)
+    put_data(edit out, segment)
   }
 
   next_link
 }
 
 pub fn encode(segments: [Segment]) -> List<u8> {
+  claim holds(result, segments)
+
   var out = copy magic.bytes
   out.put_le32(version)
-  var link = put_link(edit out)
-  for group in segments.chunks(entries_per_directory) {
+  var link = put_link(edit out), rest = segments[..]
+  while not rest.is_empty() {
+    invariant 0 <= link <= out.size - 8
+    invariant out[link..link + 8] == link_bytes(0)
+    invariant contents_bytes(segments)
+      == out[..link]
+        + next_link_bytes(rest, out.size)
+        + out[link + 8..]
+        + directories_bytes(rest, out.size)
+
+    count = min(rest.size, entries_per_directory)
     point_here(edit out, link)
-    link = put_directory(edit out, group)
+    link = put_directory(edit out, rest[..count])
+    rest = rest[count..]
   }
 
+  prove out == contents_bytes(segments)
   out.put_le32(crc.crc32(0, out))
   out
 }

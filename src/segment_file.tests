@@ -1,4 +1,5 @@
-import ./samples { Sketch, segments_of, still_segment }
+import codec
+import ./samples { Sketch, between, body, segments_of, still_segment }
 
 fn small_file() -> List<u8> {
   encode([still_segment("sail", "moon", -5, 10, 1.5), still_segment("moon", "sun", 0, 9, 2.0)])
@@ -9,6 +10,22 @@ fn resealed(file: [u8]) -> List<u8> {
   var out = copy file[..file.size - trailer_size]
   out.put_le32(crc.crc32(0, out))
   out
+}
+
+// The proofs tie the writer and the reader to one layout. This ties that to the files that users
+// already have.
+test "a file has the bytes that FORMAT.md gives" {
+  piece = Piece { span: between(-5, 10), coefficients: [vec3(1.5, -0.0, 5e-324)] }
+  segment = try Segment.of(body("a"), body("bc"), between(-2, 3), [piece])
+  hex = """
+    5341494c53454753 01000000 1400000000000000
+    0000000000000000 01000000
+    01000000 61 02000000 6263 feffffffffffffff 0300000000000000 4300000000000000
+    fbffffffffffffff 0100000000000000
+    0a00000000000000 01000000 000000000000f83f 0000000000000080 0100000000000000
+    ef9b36e3
+    """
+  expect encode([segment]) == codec.from_hex(hex.words().list().join(""))
 }
 
 test "segments read back in order, bit for bit" (sketches: [Sketch]) {
