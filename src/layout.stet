@@ -100,9 +100,12 @@ spec fn contents_bytes(segments: [Segment]) -> List<u8> {
   "SAILSEGS".bytes + u32_bytes(1) + next_link_bytes(segments, 20) + directories_bytes(segments, 20)
 }
 
+// The file ends with the checksum of all that comes before.
+spec fn is_sealed(file: [u8]) -> Bool {
+  file.size >= 4 and file[file.size - 4..] == u32_bytes(crc.crc32_of(0, file[..file.size - 4]))
+}
+
 // The file holds just these segments, in this order.
 pub spec fn holds(file: [u8], segments: [Segment]) -> Bool {
-  file.size >= 4
-    and file[..file.size - 4] == contents_bytes(segments)
-    and file[file.size - 4..] == u32_bytes(crc.crc32_of(0, file[..file.size - 4]))
+  is_sealed(file) and file[..file.size - 4] == contents_bytes(segments)
 }

@@ -162,76 +162,307 @@ pub Unreadable is Shown {
   fn text(self) -> Text { @message }
 }
 
+// Each reader claims that if a value's bytes come next, it returns that value and moves past them.
+
+fn read_u32(edit input: Cursor) -> u32 {
+  claim every number: u32 {
+    if (old input.rest).starts_with(u32_bytes(number)) {
+      succeeds and result == number and old input.rest == u32_bytes(number) + input.rest
+    }
+  }
+
+  input.le32()
+}
+
+fn read_u64(edit input: Cursor) -> u64 {
+  claim every number: u64 {
+    if (old input.rest).starts_with(u64_bytes(number)) {
+      succeeds and result == number and old input.rest == u64_bytes(number) + input.rest
+    }
+  }
+
+  input.le64()
+}
+
 fn read_time(edit input: Cursor) -> Time {
-  Time.from_micros(Int.wrap(input.le64())) else fail Unreadable.bad_time
+  claim every at: Time {
+    if (old input.rest).starts_with(time_bytes(at)) {
+      succeeds and result == at and old input.rest == time_bytes(at) + input.rest
+    }
+  }
+
+  Time.from_micros(Int.wrap(read_u64(edit input))) else fail Unreadable.bad_time
 }
 
 fn read_body(edit input: Cursor) -> Body {
-  size = input.le32()
+  claim every body: Body {
+    if (old input.rest).starts_with(body_bytes(body)) {
+      succeeds and result == body and old input.rest == body_bytes(body) + input.rest
+    }
+  }
+
+  size = read_u32(edit input)
   name = input.bytes(size).utf8() else fail Unreadable.bad_name
   if Body.read(name) is some(body) and body.name == name { return body }
   fail Unreadable.bad_name
 }
 
-fn read_number(edit input: Cursor) -> F64 {
-  number = F64.from_bits(input.le64())
-  if not number.is_finite() { fail Unreadable.bad_piece }
-  number
+fn read_vector(edit input: Cursor) -> Vector {
+  claim every vector: Vector {
+    if (old input.rest).starts_with(vector_bytes(vector)) {
+      succeeds and identical(result, vector) and old input.rest == vector_bytes(vector) + input.rest
+    }
+  }
+
+  x = F64.from_bits(read_u64(edit input))
+  y = F64.from_bits(read_u64(edit input))
+  z = F64.from_bits(read_u64(edit input))
+  vec3(x, y, z)
+}
+
+fn read_coefficients(edit input: Cursor) -> List<Vector> {
+  claim if succeeds { result.size <= u32.max_value() }
+  claim every piece: Piece {
+    if (old input.rest).starts_with(coefficients_bytes(piece.coefficients)) {
+      succeeds
+        and identical(result, piece.coefficients)
+        and old input.rest == coefficients_bytes(piece.coefficients) + input.rest
+    }
+  }
+
+  count = read_u32(edit input)
+  var coefficients = List<Vector>()
+  for i in 0..Int(count) {
+    invariant every piece: Piece {
+      if (old input.rest).starts_with(coefficients_bytes(piece.coefficients)) {
+        count == piece.coefficients.size
+          and identical(coefficients[..], piece.coefficients[..i])
+          and old input.rest == u32_bytes(count) + coefficients.flat_map(vector_bytes) + input.rest
+      }
+    }
+
+    coefficients.push(read_vector(edit input))
+  }
+
+  coefficients
+}
+
+fn read_piece(edit input: Cursor, start: Time) -> Piece {
+  claim every piece: Piece {
+    if piece.span.start == start and (old input.rest).starts_with(piece_bytes(piece)) {
+      succeeds and identical(result, piece) and old input.rest == piece_bytes(piece) + input.rest
+    }
+  }
+
+  end = read_time(edit input)
+  if end <= start { fail Unreadable.bad_time }
+
+  coefficients = read_coefficients(edit input)
+  if coefficients.is_empty() or not coefficients.all(coefficient => coefficient.is_finite()) {
+    fail Unreadable.bad_piece
+  }
+
+  Piece { span: Span { start, end }, coefficients }
+}
+
+fn read_pieces(edit input: Cursor) -> List<Piece> {
+  claim every segment: Segment {
+    if (old input.rest).starts_with(data_bytes(segment)) {
+      succeeds
+        and identical(result, segment.pieces)
+        and old input.rest == data_bytes(segment) + input.rest
+    }
+  }
+
+  first_start = read_time(edit input)
+  count = read_u64(edit input)
+  var pieces = List<Piece>(), start = first_start
+  for i in 0..count {
+    invariant start == if pieces.last() is some(last) { last.span.end } else { first_start }
+    invariant every segment: Segment {
+      if (old input.rest).starts_with(data_bytes(segment)) {
+        count == segment.pieces.size
+          and first_start == segment.pieces[0].span.start
+          and identical(pieces[..], segment.pieces[..Int(i)])
+          and old input.rest
+            == time_bytes(first_start)
+              + u64_bytes(count)
+              + pieces.flat_map(piece_bytes)
+              + input.rest
+      }
+    }
+
+    piece = read_piece(edit input, start)
+    start = piece.span.end
+    pieces.push(piece)
+  }
+
+  pieces
 }
 
 // Only going forward means that no byte is read twice, whatever the links say.
 fn follow(edit input: Cursor, link: u64) {
+  claim if link == (old input).position() { succeeds and input.rest == old input.rest }
+
   offset = Size.of(link) else fail Unreadable.bad_link
   skipped = offset - input.position()
   if not (0 <= skipped <= input.remaining()) { fail Unreadable.bad_link }
   _ = input.bytes(skipped)
 }
 
-fn read_pieces(edit input: Cursor) -> List<Piece> {
-  var pieces = List<Piece>(), start = read_time(edit input)
-  for _ in 0..input.le64() {
-    end = read_time(edit input)
-    if end <= start { fail Unreadable.bad_time }
-
-    var coefficients = List<Vector>()
-    for _ in 0..input.le32() {
-      coefficients.push(
-        vec3(read_number(edit input), read_number(edit input), read_number(edit input))
-      )
-    }
-
-    if coefficients.is_empty() { fail Unreadable.bad_piece }
-    pieces.push(Piece { span: Span { start, end }, coefficients })
-    start = end
-  }
-
-  pieces
-}
-
 data Entry { object: Body, center: Body, span: Span, data_link: u64 }
 
 fn read_entry(edit input: Cursor) -> Entry {
+  claim every segment: Segment {
+    every link: u64 {
+      if (old input.rest).starts_with(label_bytes(segment) + u64_bytes(link)) {
+        succeeds
+          and result == entry_for(segment, link)
+          and old input.rest == label_bytes(segment) + u64_bytes(link) + input.rest
+      }
+    }
+  }
+
   object = read_body(edit input)
   center = read_body(edit input)
   start = read_time(edit input)
   end = read_time(edit input)
   if end < start { fail Unreadable.bad_time }
-  Entry { object, center, span: Span { start, end }, data_link: input.le64() }
+  Entry { object, center, span: Span { start, end }, data_link: read_u64(edit input) }
+}
+
+fn read_entries(edit input: Cursor) -> List<Entry> {
+  claim every group: List<Segment> {
+    every data_at: Size {
+      if group.size <= 32
+          and (old input.rest).starts_with(
+            u32_bytes(u32.wrap(group.size)) + entries_bytes(group, data_at)
+          ) {
+        succeeds
+          and are_entries_for(result, group, data_at)
+          and old input.rest
+            == u32_bytes(u32.wrap(group.size)) + entries_bytes(group, data_at) + input.rest
+      }
+    }
+  }
+
+  count = read_u32(edit input)
+  var entries = List<Entry>()
+  for i in 0..Int(count) {
+    invariant every group: List<Segment> {
+      every data_at: Size {
+        if group.size <= 32
+            and (old input.rest).starts_with(
+              u32_bytes(u32.wrap(group.size)) + entries_bytes(group, data_at)
+            ) {
+          count == group.size
+            and are_entries_for(entries, group[..i], data_at)
+            and old input.rest == u32_bytes(count) + entries_bytes(group[..i], data_at) + input.rest
+        }
+      }
+    }
+
+    prove every group: List<Segment> {
+      every data_at: Size {
+        if i < group.size {
+          entries_bytes(group, data_at).starts_with(
+            entries_bytes(group[..i], data_at)
+              + label_bytes(group[i])
+              + link_bytes(data_at + group[..i].flat_map(data_bytes).size)
+          )
+        }
+      }
+    } by {
+      entry_comes_next(group, data_at, i)
+    }
+
+    entries.push(read_entry(edit input))
+  }
+
+  entries
+}
+
+fn read_segment(edit input: Cursor, entry: Entry) -> Segment {
+  claim every segment: Segment {
+    if entry == entry_for(segment, u64((old input).position()))
+        and (old input.rest).starts_with(data_bytes(segment)) {
+      succeeds and identical(result, segment) and old input.rest == data_bytes(segment) + input.rest
+    }
+  }
+
+  follow(edit input, entry.data_link)
+  Segment.of(entry.object, entry.center, entry.span, read_pieces(edit input))
+    else fail Unreadable.bad_segment
+}
+
+// Reads a directory's entries and their data.
+fn read_group(edit input: Cursor) -> List<Segment> {
+  spec at = (old input).position()
+  claim every group: List<Segment> {
+    if group.size <= 32 and (old input.rest).starts_with(group_bytes(group, at)) {
+      succeeds
+        and identical(result, group)
+        and old input.rest == group_bytes(group, at) + input.rest
+    }
+  }
+
+  entries = read_entries(edit input)
+  spec data = input.rest
+  spec data_at = input.position()
+  prove every group: List<Segment> {
+    if group.size <= 32 and (old input.rest).starts_with(group_bytes(group, at)) {
+      data_at == at + 4 + entries_size(group)
+        and are_entries_for(entries, group, data_at)
+        and data.starts_with(group.flat_map(data_bytes))
+    }
+  }
+
+  var segments = List<Segment>()
+  for i, entry in entries {
+    invariant input.position() + input.rest.size == data_at + data.size
+    invariant every group: List<Segment> {
+      if are_entries_for(entries, group, data_at) and data.starts_with(group.flat_map(data_bytes)) {
+        identical(segments[..], group[..i]) and data == group[..i].flat_map(data_bytes) + input.rest
+      }
+    }
+
+    prove every group: List<Segment> {
+      if are_entries_for(entries, group, data_at) and data.starts_with(group.flat_map(data_bytes)) {
+        entry == entry_for(group[i], u64(input.position()))
+          and input.rest.starts_with(data_bytes(group[i]))
+      }
+    }
+
+    segments.push(read_segment(edit input, entry))
+  }
+
+  segments
 }
 
 // Starts at the link to the first directory.
 fn read_directories(edit input: Cursor) -> List<Segment> {
-  var segments = List<Segment>(), link = input.le64()
-  while link != 0 {
-    follow(edit input, link)
-    link = input.le64()
-    var entries = List<Entry>()
-    for _ in 0..input.le32() { entries.push(read_entry(edit input)) }
-    for entry in entries {
-      follow(edit input, entry.data_link)
-      segment = Segment.of(entry.object, entry.center, entry.span, read_pieces(edit input))
-      segments.push(segment else fail Unreadable.bad_segment)
+  spec first_at = (old input).position() + 8
+  claim every all: List<Segment> {
+    if old input.rest == next_link_bytes(all, first_at) + directories_bytes(all, first_at) {
+      succeeds and identical(result, all)
     }
+  }
+
+  var segments = List<Segment>(), link = read_u64(edit input)
+  while link != 0 {
+    invariant every all: List<Segment> {
+      if old input.rest == next_link_bytes(all, first_at) + directories_bytes(all, first_at) {
+        input.position() > 0
+          and segments.size <= all.size
+          and identical(segments[..], all[..segments.size])
+          and link == (if segments.size == all.size { 0 } else { input.position() })
+          and input.rest == directories_bytes(all[segments.size..], input.position())
+      }
+    }
+
+    follow(edit input, link)
+    link = read_u64(edit input)
+    segments.append(read_group(edit input))
   }
 
   if not input.is_at_end() { fail Unreadable.extra_bytes }
@@ -240,15 +471,28 @@ fn read_directories(edit input: Cursor) -> List<Segment> {
 
 // Returns the segments, oldest first.
 pub fn decode(file: [u8]) -> List<Segment> {
+  // A file gives back the segments that it holds, in order and bit for bit.
+  claim every segments: List<Segment> {
+    if holds(file, segments) { succeeds and identical(result, segments) }
+  }
+
+  // No file is read unless its checksum matches.
+  claim if succeeds { is_sealed(file) }
+
   if not file.starts_with(magic) { fail Unreadable.other_format }
   contents = file[..file.size - trailer_size]
   var input = cursor.new(contents)
   {
     _ = input.bytes(magic.size)
-    if input.le32() != version { fail Unreadable.other_version }
+    if read_u32(edit input) != version { fail Unreadable.other_version }
     if file.le32(contents.size) != crc.crc32(0, contents) { fail Unreadable.bad_checksum }
     read_directories(edit input)
   } catch cursor.Error(_) {
     fail Unreadable.cut_short
   }
+}
+
+// Segments read back in order and bit for bit.
+pub proof fn reads_back(segments: [Segment]) {
+  claim identical(decode(encode(segments))[..], segments)
 }

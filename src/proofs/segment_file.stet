@@ -38,3 +38,24 @@ proof fn linking_one_more(head: [u8], segments: [Segment], done: Int) {
   prove entries_bytes(segments[..=done], data_at)
     == entries_bytes(segments[..done], data_at) + label_bytes(segments[done]) + link_bytes(out.size)
 }
+
+spec fn entry_for(segment: Segment, data_link: u64) -> Entry {
+  Entry { object: segment.object, center: segment.center, span: segment.span, data_link }
+}
+
+spec fn are_entries_for(entries: [Entry], segments: [Segment], data_at: Int) -> Bool {
+  entries.size == segments.size and every i, entry in entries {
+    entry == entry_for(segments[i], u64.wrap(data_at + segments[..i].flat_map(data_bytes).size))
+  }
+}
+
+proof fn entry_comes_next(segments: [Segment], data_at: Int, i: Int) {
+  require 0 <= i < segments.size
+  claim entries_bytes(segments, data_at).starts_with(
+    entries_bytes(segments[..i], data_at)
+      + label_bytes(segments[i])
+      + link_bytes(data_at + segments[..i].flat_map(data_bytes).size)
+  )
+
+  if i < segments.size - 1 { entry_comes_next(segments[..segments.size - 1], data_at, i) }
+}
