@@ -496,3 +496,20 @@ pub fn decode(file: [u8]) -> List<Segment> {
 pub proof fn reads_back(segments: [Segment]) {
   claim identical(decode(encode(segments))[..], segments)
 }
+
+// A file that was sound is refused once any one of its bytes changes.
+pub proof fn changed_byte_is_refused(sound: [u8], damaged: [u8], at: Int, byte: u8) {
+  require is_sealed(sound), 0 <= at < sound.size, byte != sound[at]
+  require damaged == sound.with_item_at(at, byte)
+  claim decode(damaged) fails _
+
+  spec end = sound.size - trailer_size
+  if at < end {
+    crc.crc32_shows_change(0, sound[..end], at, byte)
+    prove damaged[..end] == sound[..end].with_item_at(at, byte) and damaged[end..] == sound[end..]
+  } else {
+    prove damaged[..end] == sound[..end] and damaged[end..][at - end] != sound[end..][at - end]
+  }
+
+  prove not is_sealed(damaged)
+}
