@@ -43,6 +43,15 @@ pub proof fn last_added_wins(older: [Segment], added: Segment, object: Body, at:
   )
 }
 
+// So does adding many, as a merge does. An older link only shows where they have none.
+pub proof fn added_segments_win(older: [Segment], added: [Segment], object: Body, at: Time) {
+  require older.size + added.size <= Size.max_items()
+  claim identical(
+    newest(links_at(older + added, at), object),
+    newest(links_at(added, at), object) else newest(links_at(older, at), object),
+  )
+}
+
 // A body has a link at just the times that one of its segments covers.
 pub proof fn links_need_coverage(segments: [Segment], object: Body, at: Time) {
   claim (newest(links_at(segments, at), object) is not none) == segments.any(

@@ -93,22 +93,21 @@ fn fit_pieces(track: Track, limits: Limits) -> List<Piece> {
   pieces
 }
 
+// The segment covers the track and no time before or after it, and every supplied point comes back
+// within the tolerance.
+pub spec fn is_fit(segment: Segment, track: Track, tolerance: F64) -> Bool {
+  segment.span.start == track.points[0].time
+    and segment.span.end == track.points[track.points.size - 1].time
+    and every point in track.points {
+      segment.span.has(point.time)
+        and distance(segment.position(point.time), point.position) <= tolerance
+    }
+}
+
 pub fn fit(object: Body, center: Body, track: Track, limits: Limits) -> Segment {
   require object != center
-
-  // The segment covers the track, and no time before or after it.
-  claim if succeeds {
-    result.span.start == track.points[0].time
-      and result.span.end == track.points[track.points.size - 1].time
-  }
-
-  // Every supplied point comes back within the tolerance.
-  claim if succeeds {
-    every point in track.points {
-      result.span.has(point.time)
-        and distance(result.position(point.time), point.position) <= limits.tolerance
-    }
-  }
+  claim if succeeds { result.object == object and result.center == center }
+  claim if succeeds { is_fit(result, track, limits.tolerance) }
 
   span = track.span_between(0, track.points.size - 1)
   Segment.of(object, center, span, fit_pieces(track, limits))

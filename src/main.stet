@@ -10,7 +10,7 @@ import ./gaps
 import ./least_squares { Degree }
 import ./pieces { Vector }
 import ./reports
-import ./segment_file
+import ./segment_file { Unreadable }
 import ./segments { Segment }
 import ./times { Span, Time }
 import ./tracks
@@ -60,22 +60,49 @@ Fit is cli.Cli {
 // `no_answer` means that the input was sound, but doesn't allow what was asked.
 type Failure = no_answer(Text) | bad_file(Text)
 
-fn decode(file: cli.File, contents: [u8]) -> List<Segment> {
-  segment_file.decode(contents) catch e { fail Failure.bad_file("{file.text()}: {e}") }
-}
+// A stored file only ever changes by having segments added. `save_new` replaces nothing.
+claim never uses files except [files.read, add_segments, io.save_new]
 
-fn load(file: cli.File) -> List<Segment> { decode(file, io.read(file.path())) }
+fn load(file: cli.File) -> List<Segment> {
+  claim if succeeds {
+    last io.read(path, _) returned contents
+      and path == file.path()
+      and identical(result, segment_file.decode(contents))
+  }
+
+  segment_file.decode(io.read(file.path())) catch Unreadable(e) {
+    fail Failure.bad_file("{file.text()}: {e}")
+  }
+}
 
 // This is the only way that an existing file changes. Runs take turns, and each is all or nothing.
 fn add_segments(file: cli.File, added: [Segment]) {
+  claim never uses files except [io.update]
+  claim before io.update(path, _, _, _) { path == file.path() and not io.update called }
+  claim if succeeds { io.update returned _ }
+
   io.update(file.path(), saved => {
-    var segments = if saved is some(contents) { decode(file, contents) } else { List<Segment>() }
-    segments.extend(added)
-    segment_file.encode(segments)
-  })
+    claim if succeeds { result == segment_file.appended(saved, added) }
+
+    segment_file.appended(saved, added)
+  }) catch Unreadable(e) {
+    fail Failure.bad_file("{file.text()}: {e}")
+  }
 }
 
 fn fit(points: cli.FileOrDash, options: Fit) {
+  // What's saved is one segment, of the bodies that were named, that gives back the table's points.
+  claim before add_segments(file, added) {
+    file.path() == options.into.path()
+      and added.size == 1
+      and added[0].object == options.object
+      and added[0].center == options.center
+      and last tracks.parse returned track
+      and fitting.is_fit(added[0], track, options.tolerance)
+  }
+
+  claim if succeeds { add_segments.calls.size == 1 and add_segments returned _ }
+
   contents = io.reader_or_stdin(points.path()).read_all()
   text = contents.utf8() else fail Failure.bad_file("{points.text()}: it isn't UTF-8 text")
   track = tracks.parse(text) catch e { fail Failure.bad_file("{points.text()}: {e}") }
@@ -116,6 +143,20 @@ fn print_positions(segments: [Segment], object: Body, center: Body, times: [Time
 }
 
 fn merge(files: [cli.File], options: Merge) {
+  // Each file is read in turn, and all their segments are added in that order.
+  claim before load(file) {
+    load.calls.size < files.size and file.path() == files[load.calls.size].path()
+  }
+
+  claim before add_segments(file, added) {
+    file.path() == options.into.path()
+      and load.calls.size == files.size
+      and load never failed
+      and identical(added, load.calls.flat_map(call => call.result else [])[..])
+  }
+
+  claim if succeeds { add_segments.calls.size == 1 and add_segments returned _ }
+
   var added = List<Segment>()
   for file in files {
     // Adding a file to itself would let its old segments override one that another run just added.

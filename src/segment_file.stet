@@ -492,6 +492,18 @@ pub fn decode(file: [u8]) -> List<Segment> {
   }
 }
 
+// Returns the file that has `added` after the segments of `saved`, which is none for a new file.
+pub fn appended(saved: [u8]?, added: [Segment]) -> List<u8> {
+  claim if saved is none { succeeds and holds(result, added) }
+  claim if saved is some(file) {
+    if decode(file) returns older { succeeds and holds(result, older + added) } else { fails }
+  }
+
+  var segments = if saved is some(file) { decode(file) } else { List<Segment>() }
+  segments.extend(added)
+  encode(segments)
+}
+
 // Segments read back in order and bit for bit.
 pub proof fn reads_back(segments: [Segment]) {
   claim identical(decode(encode(segments))[..], segments)
