@@ -1,5 +1,6 @@
 // Cuts a file's segments down to a range of time.
 import ./chains { Query, links_at, position }
+import ./segment_file { decode, encode }
 import ./segments { Segment, clipping_keeps_positions }
 import ./times { Span, Time }
 
@@ -19,6 +20,16 @@ pub proof fn positions_are_unchanged(segments: [Segment], range: Span, query: Qu
   claim identical(position(extract(segments, range), query), position(segments, query))
 
   links_are_unchanged(segments, range, query.at)
+}
+
+// So it does once it has been saved and read back.
+pub proof fn saved_positions_are_unchanged(file: [u8], range: Span, query: Query) {
+  require range.start <= query.at <= range.end
+  claim if decode(file) returns whole {
+    identical(position(decode(encode(extract(whole, range))), query), position(whole, query))
+  }
+
+  if decode(file) returns whole { positions_are_unchanged(whole, range, query) }
 }
 
 proof fn links_are_unchanged(segments: [Segment], range: Span, at: Time) {

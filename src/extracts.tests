@@ -1,5 +1,4 @@
 import ./samples { Name, Sketch, Tick, between, body, segments_of, still_piece }
-import ./segment_file { decode, encode }
 
 fn position_bits(segments: [Segment], query: Query) -> [u64; 3]? {
   :found(offset) = position(segments, query) else return none

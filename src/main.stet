@@ -119,6 +119,12 @@ fn fit(points: cli.FileOrDash, options: Fit) {
 }
 
 fn locate(segments: [Segment], query: Query) -> Vector {
+  claim if chains.position(segments, query) is :found(position) {
+    succeeds and identical(result, position)
+  } else {
+    fails
+  }
+
   reason = match chains.position(segments, query) {
     :found(position) => return position
     :missing_link(object_top, center_top) =>
@@ -134,6 +140,23 @@ fn locate(segments: [Segment], query: Query) -> Vector {
 
 // Prints nothing unless every time has a position, so that a table is never quietly incomplete.
 fn print_positions(segments: [Segment], object: Body, center: Body, times: [Time]) {
+  // The table has a row for each time, in order, with the position at that time.
+  claim before io.write_stdout(text) {
+    last reports.points_csv returned rows and text == rows.bytes
+  }
+
+  claim before reports.points_csv(points) {
+    points.size == times.size and every i, point in points {
+      point.time == times[i]
+        and identical(
+          chains.position(segments, Query { object, center, at: point.time }),
+          chains.Answer.found(point.position),
+        )
+    }
+  }
+
+  claim if succeeds { io.write_stdout returned _ }
+
   points = times.map(at => tracks.Point {
     time: at,
     position: locate(segments, Query { object, center, at }),
@@ -171,6 +194,19 @@ fn merge(files: [cli.File], options: Merge) {
 }
 
 fn extract(file: cli.File, options: Extract) {
+  // The new file holds the range's part of what was read.
+  claim before io.save_new(path, contents, _) {
+    path == options.out.path()
+      and last load(source) returned whole
+      and source.path() == file.path()
+      and segment_file.holds(contents, extracts.extract(whole, Span {
+        start: options.start,
+        end: options.end,
+      }))
+  }
+
+  claim if succeeds { io.save_new returned _ }
+
   parts = extracts.extract(load(file), Span { start: options.start, end: options.end })
   if parts.is_empty() {
     fail Failure.no_answer("{file.text()} has nothing from {options.start} to {options.end}")
