@@ -98,6 +98,49 @@ test "two commands at once act as if one ran after the other" (
   })
 }
 
+table Maker | arguments: Str {
+  fit       | "{fit_earth} new"
+  other_fit | "{fit_update} new"
+  merge     | "merge a --into new"
+  extract   | "extract a --from 2027-03-04 --to 2027-03-05 --out new"
+}
+
+test "so do two commands that would each make the same file" (first: Maker, second: Maker)
+    with scenarios {
+  with_tool(() => {
+    prepare(["{fit_plan} a"])
+    check_concurrent(first.arguments, second.arguments, reads: ["list new"])
+  })
+}
+
+test "whatever fails, a file that a fit makes is whole or isn't there" with scenarios {
+  with_tool(() => check_all_or_nothing("{fit_plan} new", reads: ["list new"]))
+}
+
+test "every command refuses a damaged file, and changes nothing" with scenarios {
+  with_tool(() => {
+    prepare(["{fit_plan} a", "{fit_update} b"])
+    sound = read_file_bytes("b")
+    var damaged = read_file_bytes("a") else panic("it was just made")
+    damaged[damaged.size - 12] ^= 1  // This is the lowest bit of a coefficient.
+    write_file("a", damaged)
+    for command in [
+      "list a",
+      "position a sail earth 2027-03-04",
+      "{fit_update} a",
+      "merge b --into a",
+      "merge a --into b",
+      "extract a --from 2027-03-04 --to 2027-03-05 --out c",
+    ] {
+      expect run_command(command)
+        == refusal(2, "a: it's damaged or cut short: its checksum doesn't match")
+    }
+
+    expect read_file_bytes("a") == damaged and read_file_bytes("b") == sound
+    expect read_file_bytes("c") is none
+  })
+}
+
 test "positions are chained, and come from the segment that was added last" with scenarios {
   with_tool(() => {
     prepare(["{fit_plan} a", "{fit_earth} a", "{fit_update} a"])
@@ -191,5 +234,83 @@ test "a table that's too sparse is fitted, with a warning" with scenarios {
     place = "between the points at 2027-03-01T00:00:00Z and 2027-03-09T00:00:00Z"
     expect outcome.exit_code == 0
     expect outcome.stderr == "sail: warning: {place}, the path may be off by about 8 km\n"
+  })
+}
+
+test "a loop and a sum that overflows are each refused, with their reason" with scenarios {
+  with_tool(() => {
+    write_file("far.csv", "time,x,y,z\n2027-03-01,1e308,0,0\n2027-03-09,1e308,0,0\n")
+    fit_far = "fit far.csv --tolerance 1 --into a"
+    ask = "position a sail sun 2027-03-04"
+    no_position = "no position of sail from sun at 2027-03-04T00:00:00Z"
+    prepare(["{fit_far} --object sail --center earth", "{fit_far} --object earth --center sun"])
+    expect run_command(ask) == refusal(1, "{no_position}: it's too large for 64-bit numbers")
+    prepare(["{fit_far} --object sun --center earth"])
+    expect run_command(ask)
+      == refusal(1, "{no_position}: the links between earth and sun form a loop")
+  })
+}
+
+type File = a | b
+type Day = Int where 1 <= it <= 5
+
+type Step =
+  | fit(into: File, Day, Day)
+  | merge(into: File)        // This adds the other file.
+  | extract(File, Day, Day)  // This replaces the file with its extract.
+
+type Steps = List<Step> where it.size <= 8
+
+test "after any commands, each day's position is from the last fit that reached the file" (
+  steps: Steps,
+) with scenarios {
+  with_tool(() => {
+    // A plain model has a file's name, and the number of the step that gave each day its position.
+    var names: List<Text> = ["a", "b"], winners = [Map<Int, Int>(), Map<Int, Int>()]
+    for number, step in steps {
+      match step {
+        :fit(file, one, other) => if one != other {
+          (first, last) = (min(one, other), max(one, other))
+          write_file(
+            "table",
+            "time,x,y,z\n2027-03-0{first},{number},0,0\n2027-03-0{last},{number},0,0",
+          )
+          prepare([
+            "fit table --object sail --center sun --tolerance 1e-6 --into {names[Int(file)]}",
+          ])
+          for day in first..=last { winners[Int(file)][day] = number }
+        }
+        :merge(file) => {
+          added = copy winners[1 - Int(file)]
+          outcome = run_command("merge {names[1 - Int(file)]} --into {names[Int(file)]}")
+          expect outcome.exit_code == if added.is_empty() { 2 } else { 0 }
+          for day, winner in added { winners[Int(file)][day] = winner }
+        }
+        :extract(file, one, other) => if not winners[Int(file)].is_empty() {
+          (first, last) = (min(one, other), max(one, other))
+          var kept = copy winners[Int(file)]
+          kept.retain((day, _) => first <= day <= last)
+          range = "--from 2027-03-0{first} --to 2027-03-0{last}"
+          outcome = run_command("extract {names[Int(file)]} {range} --out part{number}")
+          expect outcome.exit_code == if kept.is_empty() { 1 } else { 0 }
+          if not kept.is_empty() {
+            (names[Int(file)], winners[Int(file)]) = ("part{number}", kept)
+          }
+        }
+      }
+    }
+
+    for i, name in names {
+      for day in 1..=5 {
+        outcome = run_command("position {name} sail sun 2027-03-0{day}")
+        if winners[i].get(day) is some(winner) {
+          expect outcome
+            == CommandResult { stdout: "time,x,y,z\n2027-03-0{day}T00:00:00Z,{winner},0,0\n" }
+        } else {
+          expect outcome.stdout == ""
+            and outcome.exit_code == if winners[i].is_empty() { 2 } else { 1 }
+        }
+      }
+    }
   })
 }

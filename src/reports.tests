@@ -1,5 +1,7 @@
+import vectors { vec3 }
 import ./fitting { Limits, fit }
 import ./samples { body, orbit, track_of }
+import ./times { Span }
 
 fn warning_for(ticks: [Int]) -> Text? {
   track = track_of(ticks, orbit)
@@ -12,4 +14,15 @@ test "a long hole in a table gets a warning, and a full table doesn't" {
   expect warning_for(ticks) is none
   warning = try warning_for(ticks.filter(tick => tick <= 6000 or tick >= 18_000))
   expect warning.contains("at 1970-01-01T00:00:00.006Z and 1970-01-01T00:00:00.018Z")
+}
+
+test "printed positions read back exactly, as a table" (x: F64, y: F64, z: F64, span: Span) {
+  position = vec3(x, y, z)
+  if not position.is_finite() or span.start == span.end { return }
+
+  extremes = vec3(-0.0, 5e-324, F64.max_value())
+  points = [Point { time: span.start, position }, Point { time: span.end, position: extremes }]
+
+  // This ignores only the sign of a zero. That isn't printed, and no sum of links is -0.
+  expect tracks.parse(points_csv(points)).points == points
 }
