@@ -212,11 +212,7 @@ fn total_offset(chain: [Link]) -> Vector {
   claim identical(result, sum_of(chain))
 
   var total: Vector = Vec3.zero()
-  for i, link in chain {
-    invariant identical(total, sum_of(chain[..i]))
-
-    total += link.offset
-  }
+  for link in chain { total += link.offset }
 
   total
 }

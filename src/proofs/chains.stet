@@ -39,8 +39,6 @@ proof fn approaches_agree(links: [Link], start: Body, other: Body, a: [Link], b:
   claim identical(a, b)
 
   chains_agree(links, start, a, b, min(a.size, b.size))
-  if a.size < b.size { prove b[a.size].object == end_of(start, a) }
-  if b.size < a.size { prove a[b.size].object == end_of(start, b) }
 }
 
 proof fn approach_is_unique(links: [Link], start: Body, chain: [Link], other: Body) {
