@@ -43,6 +43,21 @@ test "a full directory links to the next" {
   expect decode(file) == segments
 }
 
+// The proofs only cover the layout that this program writes.
+test "another writer's directories may have any size, and room between them" {
+  segments = List.filled_by(40, i => still_segment("sail", "sun", 0, 9, F64(i)))
+  padding = each(0, 5)
+  var file = copy encode([])[..20], link = 12
+  for group in segments.chunks(each(1, 7, 40)) {
+    file.grow_by(padding, 255)
+    point_here(edit file, link)
+    link = put_directory(edit file, group)
+  }
+
+  file.put_le32(crc.crc32(0, file))
+  expect decode(file) == segments
+}
+
 test "any flipped bit, and any cut, is refused" {
   file = small_file()
   for at in 0..file.size {
