@@ -213,7 +213,6 @@ fn total_offset(chain: [Link]) -> Vector {
 
   var total: Vector = Vec3.zero()
   for link in chain { total += link.offset }
-
   total
 }
 
@@ -264,6 +263,10 @@ pub fn position(segments: [Segment], query: Query) -> Answer {
   claim (result is :missing_link(_, _)) == are_apart(links, query.object, query.center)
   claim if result is :missing_link(object_top, center_top) {
     is_top(links, query.object, object_top) and is_top(links, query.center, center_top)
+  }
+
+  claim if route(links, query.object, query.center) is :looped(first, second) {
+    result == :ambiguous(first, second)
   }
 
   answer_from(links_at(segments, query.at), query.object, query.center)

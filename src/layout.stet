@@ -1,5 +1,6 @@
 // The bytes that FORMAT.md gives each part of a file. The writer and the reader are each proved
-// against these, so they share no code with either.
+// against these. The magic, the version and the directory's size are repeated here on purpose, so
+// that a change to the code's constants breaks a proof.
 part of segment_file
 
 spec fn u32_bytes(number: u32) -> List<u8> {

@@ -216,6 +216,17 @@ fn extract(file: cli.File, options: Extract) {
 }
 
 fn run(command: Command) {
+  // Positions come from the file that was named, for the bodies and times that were asked for.
+  claim before print_positions(segments, object, center, times) {
+    command is :position(file, asked_object, asked_center, asked_times)
+      and object == asked_object
+      and center == asked_center
+      and times == asked_times[..]
+      and last load(source) returned loaded
+      and source.path() == file.path()
+      and identical(segments, loaded[..])
+  }
+
   match command {
     :fit(points, options) => fit(points, options)
     :list(file) => io.write_stdout(reports.listing(load(file)))
