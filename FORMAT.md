@@ -13,6 +13,8 @@ Numbers are little-endian, with no padding. A *time* is an i64 of microseconds s
 
 Each directory is followed by its segments' data, in order. A link has to lead past everything that comes before it in that order, so parts can't loop or overlap. `sail` writes up to 32 entries in a directory.
 
+An entry's object and center differ. Every piece has at least one coefficient, and all are finite.
+
 Entries are in the order that they were added. An object's position at time t comes from its last entry that has start ≤ t ≤ end.
 
 Each piece starts where the one before ends, and the later piece is used at that instant. For a piece from a to b, the position is the sum of c[k] T[k](x), where T[k] is the Chebyshev polynomial of degree k, and x = (2t − a − b) / (b − a). After an extract, pieces may reach beyond their entry's times. They must not be used there.

@@ -23,6 +23,7 @@
 - Names ignore the case of ASCII letters, and are otherwise compared exactly.
 - A newer segment wins even if it has another center, and even if that center's own link is missing.
 - A body's position from itself is always zero, and needs no segment.
+- A position that's too large for 64-bit numbers is refused.
 - `position` prints nothing unless every time has a position, and reports the first that doesn't.
 - A file can't be merged into itself. Merging a file twice adds its segments twice.
 - An extract may be only partly covered, but one that would be empty is refused.

@@ -45,20 +45,35 @@ sail: no position of sail from earth at 2027-03-16T00:00:00Z: missing link: sail
 
 ## What's proved
 
-These are about segments in memory, after they're read and before they're written.
+The proofs cover the runs that don't panic or run out of memory. They start at the bytes that are read, and stop at the bytes that are handed over to be saved. The disk is only tested.
 
-- A fit covers the time from the first point to the last, and gives back every point within the tolerance. This holds because each piece is checked against its points on every run, and divided if it misses. That a fit is found at all is only tested.
-- Adding a segment overrides its object's link throughout its span, and changes no other link.
+**Fitting**
+- The segment that `fit` saves has the bodies that you named, covers the time from the first point to the last, and gives back every point within your tolerance. This holds because each piece is checked against its points on every run, and divided if it misses. Reading the table, and that a fit is found at all, are only tested.
+
+**Files**
+- A file that `sail` writes reads back as the same segments, in order and bit for bit.
+- `fit` and `merge` save the file's old segments and then the new ones, and `merge` keeps the order of its files. Neither succeeds without saving, or saves over a file that it can't read. Adding segments is the only way that the program can change an existing file.
+- A file is never read unless its checksum matches, so one with any single byte changed is refused. Wider damage has about one chance in four billion of matching.
+
+**Positions**
+- Adding segments overrides their objects' links throughout their spans, and changes no other link.
 - A body has a link at just the times that its segments cover. No segment or stored polynomial is ever evaluated outside its span.
-- The route that a position takes follows each body's newest link, from both ends to one common body.
-- Inside its range, an extract gives the same positions as the whole file, to the last bit. Its coefficients are copies, and it covers no time outside the range.
+- A position is the sum of the newest links from the object up to the first body that it shares with the center, less those from the center up to that body. The sum is rounded as 64-bit numbers are.
+- Whenever those links exist, that position is given, unless it overflows. No other link is needed.
+- A link is reported missing just when the two bodies lead to no common body. A loop is reported just when they'd first meet at different bodies, and following one never hangs.
+- `position` prints only if every time has a position, and its table is made from those, in order. Turning them into digits is only tested.
+- A gap that's found for a missing-link message is real: the body has no link then, and the times and centers are those of its nearest links before and after. Which bodies the message names, and its words, are only tested.
+
+**Extracts**
+- Inside its range, the file that `extract` saves gives the same positions as the one that it read, to the last bit. Its coefficients are copies, and it covers no time outside the range.
 
 ## What's only tested
 
-- The arithmetic: evaluating a polynomial, measuring a distance, adding up a route, and accuracy between the supplied points.
-- That a route is found whenever there is one, needs no link above the common body, and otherwise names the right missing link.
-- Reading tables and times, and that a file reads back in order, bit for bit. Its checksum and structure are checked on every read.
-- That a merge keeps every segment in order, and that a crash, a failing disk or a second run loses nothing.
+- The arithmetic: evaluating a polynomial, measuring a distance, and accuracy between the supplied points. The tolerance's proof takes the first two as they are.
+- Reading the command line, tables and times, passing them to the right command, and all that's printed.
+- That a missing-link message names just the links that it would take to get a position, or else where the two chains stop.
+- That a crash, a failing disk or a second run loses nothing.
+- That the proofs' layout, in src/layout.stet, is the one in FORMAT.md, and that a file which another program lays out differently is read correctly. A file's structure is checked on every read.
 
 ## Speed
 
