@@ -152,6 +152,15 @@ test "positions are chained, and come from the segment that was added last" with
   })
 }
 
+test "a fit wins over an older one that has its bodies the other way round" with scenarios {
+  with_tool(() => {
+    prepare(["fit update.csv --object sun --center earth --tolerance 1 --into a"])
+    prepare(["{fit_plan} a", "{fit_earth} a"])
+    expect output_of("position a earth sun 2027-03-04").ends_with(",100,200,300\n")
+    expect output_of("position a sun sail 2027-03-04").ends_with(",-101,-202,-303\n")
+  })
+}
+
 test "a time outside the coverage is reported with its missing link" with scenarios {
   with_tool(() => {
     prepare(["{fit_plan} a", "{fit_earth} a"])
