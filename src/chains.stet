@@ -271,3 +271,15 @@ pub fn position(segments: [Segment], query: Query) -> Answer {
 
   answer_from(links_at(segments, query.at), query.object, query.center)
 }
+
+// Whatever a file had before, the segment added last says where its object is from its center.
+pub proof fn last_added_gives_the_position(older: [Segment], added: Segment, at: Time) {
+  require older.size < Size.max_items() and added.span.start <= at <= added.span.end
+
+  // The zeros change only the sign of a zero.
+  spec offset = Vec3.zero() + added.position(at) - Vec3.zero()
+  claim identical(
+    position(older + [added], Query { object: added.object, center: added.center, at }),
+    if offset.is_finite() { Answer.found(offset) } else { Answer.too_far },
+  )
+}

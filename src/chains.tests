@@ -50,28 +50,33 @@ test "a sum that overflows isn't a position" {
   expect ask(segments, "a", "c", 0) == :too_far
 }
 
-// The link that each body has at a time, found by a plain scan.
+// A plain model of which links win. From the newest back, it takes each object's first link, unless
+// those that it has taken already join that link's two bodies.
 fn winning_links(segments: [Segment], at: Time) -> List<Link> {
-  var winners = Map<Text, Link>()
-  for segment in segments {
-    if segment.span.start <= at <= segment.span.end {
-      winners[segment.object.name] = Link {
+  var winners = List<Link>(), objects = List<Body>()
+  for segment in reverse segments {
+    if not (segment.span.start <= at <= segment.span.end) or objects.has(segment.object) {
+      continue
+    }
+
+    objects.push(segment.object)
+    if walks_between(winners, segment.object, segment.center).is_empty() {
+      winners.push(Link {
         object: segment.object,
         center: segment.center,
         offset: segment.position(at),
-      }
+      })
     }
   }
 
-  winners.values()
+  winners
 }
 
-// The bodies that a walk passes, the links that it takes, and where its first body is from its
-// last.
-data Walk { bodies: List<Body>, links: List<Link> = [], offset: Vector = vec3(0.0, 0.0, 0.0) }
+// The bodies that a walk passes, and where its first body is from its last.
+data Walk { bodies: List<Body>, offset: Vector = vec3(0.0, 0.0, 0.0) }
 
-fn Walk.then(self, link: Link, next: Body, offset: Vector) -> Walk {
-  Walk { bodies: @bodies + [next], links: @links + [link], offset: @offset + offset }
+fn Walk.then(self, next: Body, offset: Vector) -> Walk {
+  Walk { bodies: @bodies + [next], offset: @offset + offset }
 }
 
 // A plain model, which knows nothing of chains. It tries every way to walk from the object to the
@@ -87,11 +92,11 @@ fn walks_between(links: [Link], object: Body, center: Body) -> List<Walk> {
 
     for link in links {
       if link.object == here and not walk.bodies.has(link.center) {
-        pending.push(walk.then(link, link.center, link.offset))
+        pending.push(walk.then(link.center, link.offset))
       }
 
       if link.center == here and not walk.bodies.has(link.object) {
-        pending.push(walk.then(link, link.object, -link.offset))
+        pending.push(walk.then(link.object, -link.offset))
       }
     }
   }
@@ -111,8 +116,6 @@ fn top_above(links: [Link], start: Body) -> Body {
   passed[passed.size - 1]
 }
 
-// Every answer is fixed by how many walks there are. A loop gives two, which part where they reach
-// it and meet again where they leave it.
 fn check_every_pair(segments: [Segment], at: Time) {
   links = winning_links(segments, at)
   bodies = Name.all.map(name => body(name.name))
@@ -126,12 +129,7 @@ fn check_every_pair(segments: [Segment], at: Time) {
         [walk] => {
           expect answer is :found(offset) and (offset - walk.offset).length() < 1e-9
         }
-        [one, other] => {
-          own_links = one.links.filter(link => not other.links.has(link))
-          parting = one.links.find(own_links[0]) else panic("that's one of its links")
-          expect answer == :ambiguous(one.bodies[parting], one.bodies[parting + own_links.size])
-        }
-        else => panic("each body has one link, so there are two walks at most")
+        else => panic("the winning links form no loop")
       }
     }
   }
