@@ -15,6 +15,6 @@ Each directory is followed by its segments' data, in order. A link has to lead p
 
 An entry's object and center differ. Every piece has at least one coefficient, and all are finite.
 
-Entries are in the order that they were added. An object's position at time t comes from its last entry that has start ≤ t ≤ end.
+Entries are in the order that they were added. An object's position at time t comes from its last entry that has start ≤ t ≤ end. If such entries lead from center to center back to where they began, the first of them in the file isn't used at t.
 
 Each piece starts where the one before ends, and the later piece is used at that instant. For a piece from a to b, the position is the sum of c[k] T[k](x), where T[k] is the Chebyshev polynomial of degree k, and x = (2t − a − b) / (b − a). After an extract, pieces may reach beyond their entry's times. They must not be used there.

@@ -3,11 +3,10 @@
 ## Open questions
 - **Which time scale?** The spec names none. Times are written as in UTC, but every day has 86,400 seconds, and a leap second is refused. A path across a leap second should be tabulated in a uniform scale, such as TDB.
 - **Which axes and unit?** The spec names none, and a file records neither. Every table is taken to be in kilometers, on the same axes.
-- **What if links form a loop,** as when one file has the Moon from the Earth and another the Earth from the Moon? Only segments of the same object override each other, so both stay. A position that could be reached either way around the loop is refused, since the two ways may disagree.
 
 ## Rules that must always hold
 1. Every point that I supplied comes back within my tolerance, or the fit is refused.
-2. Where an object's segments overlap, the one added last wins.
+2. Where segments overlap, the one added last wins.
 3. I never get an extrapolated position. Outside the coverage, I'm told which link is missing.
 4. A position is the sum of the links between the two bodies, and needs no other link.
 5. Extracting a date range changes no position inside it, by even a bit.
@@ -22,6 +21,7 @@
 - Where two pieces meet, the path may jump by up to twice the tolerance.
 - Names ignore the case of ASCII letters, and are otherwise compared exactly.
 - A newer segment wins even if it has another center, and even if that center's own link is missing.
+- Links that form a loop overlap too, as when one segment has the Moon from the Earth and another the Earth from the Moon. The oldest of them isn't used, and nor is a segment that it overrode.
 - A body's position from itself is always zero, and needs no segment.
 - A position that's too large for 64-bit numbers is refused.
 - `position` prints nothing unless every time has a position, and reports the first that doesn't.

@@ -38,7 +38,7 @@ The last one is refused:
 sail: no position of sail from earth at 2027-03-16T00:00:00Z: missing link: sail -> earth (ends 2027-03-15T00:00:00Z)
 ```
 
-- `fit` and `merge` add to the end of the `--into` file, and make it if it's missing. Where an object's segments overlap, the one added last wins. `extract` only makes a new file.
+- `fit` and `merge` add to the end of the `--into` file, and make it if it's missing. Where an object's segments overlap, the one added last wins. It also wins over an older one that has its object and center swapped. `extract` only makes a new file.
 - The tolerance holds at the supplied points. Between them, `fit` follows an estimate from the nearby points, and warns if they seem too sparse or noisy. `--degree` sets the highest degree, which is 12 by default. A table named `-` is standard input.
 - Times are RFC 3339, to the microsecond. A date means the midnight that begins it, even after `--to`. A span includes both ends.
 - The exit code is 1 if there's no answer, as for a missing link, and 2 for a bad argument or file.
@@ -56,11 +56,12 @@ The proofs cover the runs that don't panic or run out of memory. They start at t
 - A file is never read unless its checksum matches, so one with any single byte changed is refused. Wider damage has about one chance in four billion of matching.
 
 **Positions**
-- Adding segments overrides their objects' links throughout their spans, and changes no other link.
-- A body has a link at just the times that its segments cover. No segment or stored polynomial is ever evaluated outside its span.
-- A position is the sum of the newest links from the object up to the first body that it shares with the center, less those from the center up to that body. The sum is rounded as 64-bit numbers are.
+- Throughout its span, a file's last segment gives its object's position from its center, whatever came before it.
+- Adding segments overrides their objects' links throughout their spans. The only other link that's set aside is the oldest one of a loop.
+- Otherwise a body has a link at just the times that its segments cover. No segment or stored polynomial is ever evaluated outside its span.
+- A position is the sum of the winning links from the object up to the first body that it shares with the center, less those from the center up to that body. The sum is rounded as 64-bit numbers are.
 - Whenever those links exist, that position is given, unless it overflows. No other link is needed.
-- A link is reported missing just when the two bodies lead to no common body. A loop is reported just when they'd first meet at different bodies, and following one never hangs.
+- A link is reported missing just when the two bodies lead to no common body. Following links never hangs.
 - `position` prints only if every time has a position, and its table is made from those, in order. Turning them into digits is only tested.
 - A gap that's found for a missing-link message is real: the body has no link then, and the times and centers are those of its nearest links before and after. Which bodies the message names, and its words, are only tested.
 

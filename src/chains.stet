@@ -118,23 +118,84 @@ spec fn leads_to(links: [Link], start: Body, body: Body) -> Bool {
   }
 }
 
+// Links lead from `start` to this body, and no further.
+spec fn is_top(links: [Link], start: Body, body: Body) -> Bool {
+  leads_to(links, start, body) and newest(links, body) is none
+}
+
+pub spec fn has_top(links: [Link], start: Body) -> Bool {
+  any body: Body { is_top(links, start, body) }
+}
+
+// Where a body's newest link comes in the order that they were added, or -1 if it has none.
+fn rank(links: [Link], body: Body) -> Int {
+  links.find_last_where(link => link.object == body) else -1
+}
+
+spec fn is_loop(links: [Link], ring: [Link]) -> Bool {
+  ring.last() is some(last) and is_chain(links, last.center, ring)
+}
+
+// The body's link is the oldest of a loop, so newer links already join it to its center.
+spec fn is_overridden(links: [Link], body: Body) -> Bool {
+  any ring: List<Link> {
+    is_loop(links, ring)
+      and ring.any(link => link.object == body)
+      and every link in ring { rank(links, body) <= rank(links, link.object) }
+  }
+}
+
+// If the links from `start` run into a loop, this returns the body that has its oldest link.
+fn oldest_in_loop(links: [Link], start: Body) -> Body? {
+  claim if result is some(body) {
+    leads_to(links, start, body) and is_overridden(links, body)
+  } else {
+    has_top(links, start)
+  }
+
+  chain = climb(links, start)
+  proof whole_chain_has_every_body(links, start, chain)
+  closing = try newest(links, body_after(start, chain, chain.size))
+  path = chain + [closing]
+  entry = path.find_where(link => link.object == closing.center)
+    else panic("a climb only stops short of a link that leads back into it")
+  ring = path[entry..]
+  prove is_loop(links, ring)
+  oldest = ring.min_by(link => rank(links, link.object)) else panic("a loop has links")
+  oldest.object
+}
+
+// The links of a loop overlap, since each joins two bodies that the others join too. The newer ones
+// win, so this drops the oldest link of any loop that's above the object or the center.
+pub fn without_loops(take links: List<Link>, object: Body, center: Body) -> List<Link> {
+  claim has_top(result, object) and has_top(result, center)
+
+  // No other body's link changes, and no link that was overridden comes back.
+  claim every body: Body {
+    identical(newest(result, body), newest(old links, body))
+      or (newest(result, body) is none and is_overridden(old links, body))
+  }
+
+  above_object = oldest_in_loop(links, object)
+  above_center = oldest_in_loop(links, center)
+  links.retain(link => link.object != above_object and link.object != above_center)
+  prove every body: Body {
+    identical(
+      newest(links, body),
+      if body == above_object or body == above_center { none } else { newest(old links, body) },
+    )
+  }
+
+  proof cut_gives_top(old links, links, object)
+  proof cut_gives_top(old links, links, center)
+  links
+}
+
 // The chain stops at its first body that `other` leads to, so it has no link to spare.
 spec fn is_approach(links: [Link], start: Body, chain: [Link], other: Body) -> Bool {
   is_chain(links, start, chain)
     and leads_to(links, other, end_of(start, chain))
     and every link in chain { not leads_to(links, other, link.object) }
-}
-
-spec fn first_meets_at(links: [Link], start: Body, other: Body, body: Body) -> Bool {
-  any chain: List<Link> {
-    is_approach(links, start, chain, other) and end_of(start, chain) == body
-  }
-}
-
-spec fn is_top(links: [Link], start: Body, body: Body) -> Bool {
-  any chain: List<Link> {
-    is_whole_chain(links, start, chain) and end_of(start, chain) == body
-  }
 }
 
 // These are the links between two bodies: just those that take each to the same body.
@@ -154,12 +215,12 @@ spec fn are_apart(links: [Link], object: Body, center: Body) -> Bool {
 pub type Route =
   | joined(up: List<Link>, down: List<Link>)   // They meet, after these links.
   | apart(object_top: Body, center_top: Body)  // They stop at these bodies, without meeting.
-  | looped(Body, Body)                         // They enter one loop at different bodies.
 
 pub fn route(links: [Link], object: Body, center: Body) -> Route {
+  proved require has_top(links, object) and has_top(links, center)
   claim if result is :joined(up, down) { is_route(links, object, center, up, down) }
 
-  // If there's a route it's the one taken, whatever other links are missing or form a loop.
+  // If there's a route it's the one taken, whatever other links are missing.
   claim every up: List<Link> {
     every down: List<Link> {
       if is_route(links, object, center, up, down) { identical(result, Route.joined(up, down)) }
@@ -172,19 +233,14 @@ pub fn route(links: [Link], object: Body, center: Body) -> Route {
     is_top(links, object, object_top) and is_top(links, center, center_top)
   }
 
-  // A loop is reported just when the two would first meet at different bodies.
-  claim if result is :looped(first, second) {
-    first != second
-      and first_meets_at(links, object, center, first)
-      and first_meets_at(links, center, object, second)
-  }
-
   object_chain = climb(links, object)
   center_chain = climb(links, center)
   above_object = [object] + object_chain.map(link => link.center)
   above_center = [center] + center_chain.map(link => link.center)
   proof whole_chain_has_every_body(links, object, object_chain)
   proof whole_chain_has_every_body(links, center, center_chain)
+  proof whole_chain_reaches_top(links, object, object_chain)
+  proof whole_chain_reaches_top(links, center, center_chain)
   prove every body: Body { above_object.has(body) == leads_to(links, object, body) }
   prove every body: Body { above_center.has(body) == leads_to(links, center, body) }
   (some(i), some(j)) = (
@@ -196,10 +252,10 @@ pub fn route(links: [Link], object: Body, center: Body) -> Route {
     and end_of(object, object_chain[..i]) == above_object[i]
   prove is_approach(links, center, center_chain[..j], object)
     and end_of(center, center_chain[..j]) == above_center[j]
-  proof approach_is_unique(links, object, object_chain[..i], center)
-  proof approach_is_unique(links, center, center_chain[..j], object)
-  if above_object[i] != above_center[j] { return :looped(above_object[i], above_center[j]) }
-  :joined(object_chain[..i], center_chain[..j])
+  joined = Route.joined(object_chain[..i], center_chain[..j])
+  proof approaches_meet(links, object, center, object_chain[..i], center_chain[..j])
+  proof route_is_unique(links, object, center, joined)
+  joined
 }
 
 // Adds a chain's offsets from its first link on, rounding as 64-bit numbers do.
@@ -216,20 +272,15 @@ fn total_offset(chain: [Link]) -> Vector {
   total
 }
 
-pub type Answer =
-  | found(Vector)
-  | missing_link(object_top: Body, center_top: Body)
-  | ambiguous(Body, Body)
-  | too_far
+pub type Answer = found(Vector) | missing_link(object_top: Body, center_top: Body) | too_far
 
-fn answer_from(links: [Link], object: Body, center: Body) -> Answer {
-  match route(links, object, center) {
+fn answer_from(take links: List<Link>, object: Body, center: Body) -> Answer {
+  match route(without_loops(links, object, center), object, center) {
     :joined(up, down) => {
       offset = total_offset(up) - total_offset(down)
       if offset.is_finite() { :found(offset) } else { :too_far }
     }
     :apart(object_top, center_top) => :missing_link(object_top, center_top)
-    :looped(first, second) => :ambiguous(first, second)
   }
 }
 
@@ -245,7 +296,7 @@ pub spec fn is_sum_of_links(links: [Link], object: Body, center: Body, offset: V
 }
 
 pub fn position(segments: [Segment], query: Query) -> Answer {
-  spec links = links_at(segments, query.at)
+  spec links = without_loops(links_at(segments, query.at), query.object, query.center)
 
   // Every position is the sum of the links between the two bodies.
   claim if result is :found(offset) {
@@ -265,9 +316,7 @@ pub fn position(segments: [Segment], query: Query) -> Answer {
     is_top(links, query.object, object_top) and is_top(links, query.center, center_top)
   }
 
-  claim if route(links, query.object, query.center) is :looped(first, second) {
-    result == :ambiguous(first, second)
-  }
+  claim terminates
 
   answer_from(links_at(segments, query.at), query.object, query.center)
 }
@@ -282,4 +331,9 @@ pub proof fn last_added_gives_the_position(older: [Segment], added: Segment, at:
     position(older + [added], Query { object: added.object, center: added.center, at }),
     if offset.is_finite() { Answer.found(offset) } else { Answer.too_far },
   )
+
+  spec link = Link { object: added.object, center: added.center, offset: added.position(at) }
+  prove identical(links_at(older + [added], at).last(), some(link))
+  last_link_is_the_route(links_at(older + [added], at), link)
+  prove identical(sum_of([link]) - sum_of([]), offset)
 }

@@ -39,10 +39,10 @@ test "an older segment doesn't stand in when the newer one's center is missing" 
   expect ask(segments, "sail", "earth", 5) == :missing_link(body("comet"), body("sun"))
 }
 
-test "a loop only stops the positions that would cross it" {
+test "in a loop, the oldest link gives way" {
   segments = solar_system() + [still_segment("sun", "earth", 0, 10, -299.0)]
   expect ask(segments, "sail", "moon", 5) == at_x(-19.0)
-  expect ask(segments, "sail", "mars", 5) == :ambiguous(body("earth"), body("sun"))
+  expect ask(segments, "sail", "mars", 5) == at_x(-3700.0)
 }
 
 test "a sum that overflows isn't a position" {

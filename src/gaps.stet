@@ -1,6 +1,6 @@
 // Says which link is missing when there's no position, and when the file does have that link.
 import ./bodies { Body }
-import ./chains { Link, Query, link_at, route }
+import ./chains { Link, Query, link_at, route, without_loops }
 import ./segments { Segment }
 import ./times { Time }
 
@@ -91,7 +91,8 @@ pub fn describe(segments: [Segment], query: Query, object_top: Body, center_top:
     }
   }
 
-  if route(nearest_links(segments, query.at), query.object, query.center) is :joined(up, down) {
+  nearest = without_loops(nearest_links(segments, query.at), query.object, query.center)
+  if route(nearest, query.object, query.center) is :joined(up, down) {
     return (up + down).filter_map(link => describe_gap(segments, link.object, query.at)).join("; ")
   }
 

@@ -129,7 +129,6 @@ fn locate(segments: [Segment], query: Query) -> Vector {
     :found(position) => return position
     :missing_link(object_top, center_top) =>
       "missing link: {gaps.describe(segments, query, object_top, center_top)}"
-    :ambiguous(first, second) => "the links between {first} and {second} form a loop"
     :too_far => "it's too large for 64-bit numbers"
   }
 

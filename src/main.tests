@@ -246,7 +246,7 @@ test "a table that's too sparse is fitted, with a warning" with scenarios {
   })
 }
 
-test "a loop and a sum that overflows are each refused, with their reason" with scenarios {
+test "a sum that overflows is refused, with its reason" with scenarios {
   with_tool(() => {
     write_file("far.csv", "time,x,y,z\n2027-03-01,1e308,0,0\n2027-03-09,1e308,0,0\n")
     fit_far = "fit far.csv --tolerance 1 --into a"
@@ -254,9 +254,10 @@ test "a loop and a sum that overflows are each refused, with their reason" with 
     no_position = "no position of sail from sun at 2027-03-04T00:00:00Z"
     prepare(["{fit_far} --object sail --center earth", "{fit_far} --object earth --center sun"])
     expect run_command(ask) == refusal(1, "{no_position}: it's too large for 64-bit numbers")
+
+    // This overrides the Earth's link, so the two offsets now cancel.
     prepare(["{fit_far} --object sun --center earth"])
-    expect run_command(ask)
-      == refusal(1, "{no_position}: the links between earth and sun form a loop")
+    expect output_of(ask).ends_with(",0,0,0\n")
   })
 }
 
