@@ -8,7 +8,13 @@ test "dates, offsets and fractions" {
 }
 
 test "what isn't exactly a time is refused" {
-  text = each("", "2027-02-30", "2016-12-31T23:59:60Z", "2027-03-01T00:00:00.0000001Z")
+  text = each(
+    "",
+    "2027-02-30",
+    "2016-12-31T23:59:60Z",
+    "2027-03-01T00:00:00.0000001Z",
+    "2027-03-01T00:00:00.0000000009Z",
+  )
   expect Time.read(text) is none
 }
 
