@@ -18,6 +18,18 @@ test "what isn't exactly a time is refused" {
   expect Time.read(text) is none
 }
 
+type Micros = Int where 0 <= it < 1_000_000
+type Digit = Int where 0 <= it <= 9
+
+test "a fraction of any length is read exactly, or refused" (micros: Micros, last: Digit) {
+  for zeros in 0..20 {
+    for zone in ["Z", "+00:00", "-0000"] {
+      text = "1970-01-01T00:00:00.{micros.zero_pad(6)}{"0".repeat(zeros)}{last}{zone}"
+      expect Time.read(text) == if last == 0 { some(Time(micros)) } else { none }
+    }
+  }
+}
+
 test "spans that touch share one instant" {
   first = Span { start: Time(0), end: Time(5) }
   expect first.overlap(Span { start: Time(5), end: Time(9) })
