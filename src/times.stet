@@ -18,6 +18,15 @@ pub Time is Shown {
   }
 }
 
+const digits = ascii_set("0123456789")
+
+// This looks at the text, since a Timestamp has lost any digits after the ninth.
+fn is_finer_than_micros(text: Str) -> Bool {
+  (_, some(rest)) = text.bytes.cut('.') else return false
+  fraction = rest[..rest.skip(0, digits)]
+  fraction.size > 6 and fraction[6..].any(digit => digit != '0')
+}
+
 pub Time is FromText {
   misfit = "must be a date or a time, such as 2027-03-01 or 2027-03-01T12:00:00.000001Z"
 
@@ -28,8 +37,7 @@ pub Time is FromText {
 
     // Either of these would be moved to another time, when the object is somewhere else.
     is_leap_second = text.contains(":60")
-    is_too_fine = timestamp.to_parts().1 % 1000 != 0
-    if is_leap_second or is_too_fine { return none }
+    if is_leap_second or is_finer_than_micros(text) { return none }
 
     Time.from_micros(timestamp.moment().micros())
   }
