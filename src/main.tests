@@ -65,6 +65,19 @@ test "a fit that's refused writes nothing" with scenarios {
   })
 }
 
+test "a fit refuses a name with any kind of space at an end" with scenarios {
+  with_tool(() => {
+    for name in ["moon ", "moon\u{a0}", "\u{202f}moon", "moon\u{3000}"] {
+      for option in ["--object", "--center"] {
+        outcome = run_command("{fit_plan} a {option} '{name}'")
+        expect outcome.exit_code == 2 and outcome.stderr.contains("no spaces at its ends")
+      }
+    }
+
+    expect read_file_bytes("a") is none
+  })
+}
+
 test "a file that can't be read is reported, and left alone" with scenarios {
   with_tool(() => {
     write_file("notes", "precious")
