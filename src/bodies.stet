@@ -1,3 +1,5 @@
+import unicode
+
 // The name of a sail, a planet or any other body. It's kept in lower case, so that a segment for
 // "Sail" overrides one for "sail".
 pub type Body { pub readonly name: Text } where is_name(name)
@@ -8,6 +10,11 @@ fn is_name(text: Str) -> Bool {
     and text == text.lower_ascii()
     and not text.chars.any(char => char.is_unsafe_to_print())
 }
+
+// The name on a new segment. With a no-break space at its end, it would look like another body's
+// name and not override it. A Body still allows that, since files may already have such names.
+pub type TrimmedBody = Body
+  where it.name == unicode.trim(it.name), "must have no spaces at its ends"
 
 pub Body is Shown {
   fn text(self) -> Text { @name }

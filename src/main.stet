@@ -2,7 +2,7 @@
 import cli
 import io
 import system
-import ./bodies { Body }
+import ./bodies { Body, TrimmedBody }
 import ./chains { Query }
 import ./extracts
 import ./fitting { Limits, Tolerance }
@@ -32,8 +32,8 @@ type Times = List<Time> where it.size > 0
 type Files = List<cli.File> where it.size > 0
 
 data Fit {
-  object: Body,          // the body whose path this is
-  center: Body,          // the body that it's measured from
+  object: TrimmedBody,   // the body whose path this is
+  center: TrimmedBody,   // the body that it's measured from
   tolerance: Tolerance,  // how far the fit may be from any point
   degree: Degree = 12,   // the highest degree to use
   into: cli.File,        // the file to add to, which is made if it's missing

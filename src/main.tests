@@ -3,6 +3,7 @@ import server/scenarios {
   CommandResult, check_all_or_nothing, check_concurrent, read_file, read_file_bytes, run_command,
   write_file,
 }
+import ./samples { still_segment }
 
 const fit_plan = "fit plan.csv --object Sail --center Earth --tolerance 0.001 --into"
 const fit_update = "fit update.csv --object sail --center earth --tolerance 0.001 --into"
@@ -75,6 +76,14 @@ test "a fit refuses a name with any kind of space at an end" with scenarios {
     }
 
     expect read_file_bytes("a") is none
+  })
+}
+
+test "a file that already has such a name can still be used" with scenarios {
+  with_tool(() => {
+    write_file("a", segment_file.encode([still_segment("moon\u{a0}", "earth", 0, 1, 5.0)]))
+    prepare(["{fit_plan} a"])
+    expect output_of("position a 'moon\u{a0}' earth 1970-01-01").ends_with(",5,0,0\n")
   })
 }
 
