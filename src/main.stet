@@ -103,6 +103,10 @@ fn fit(points: cli.FileOrDash, options: Fit) {
 
   claim if succeeds { add_segments.calls.size == 1 and add_segments returned _ }
 
+  // Once the segment is saved, any warning about it is given, whatever else fails.
+  claim after add_segments(_, _) returned _ { reports.fit_warning called }
+  claim after reports.fit_warning(_, _, _) returned some(_) { Log.line called }
+
   contents = io.reader_or_stdin(points.path()).read_all()
   text = contents.utf8() else fail Failure.bad_file("{points.text()}: it isn't UTF-8 text")
   track = tracks.parse(text) catch e { fail Failure.bad_file("{points.text()}: {e}") }
