@@ -27,4 +27,4 @@
 - `position` prints nothing unless every time has a position, and reports the first that doesn't.
 - A file can't be merged into itself. Merging a file twice adds its segments twice.
 - An extract may be only partly covered, but one that would be empty is refused.
-- `fit` saves before it prints. If its summary can't be written, it exits with 2, but the segment stays.
+- `fit` saves and warns before it prints its summary. If that can't be written, it exits with 2, but the segment stays.

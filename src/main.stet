@@ -116,10 +116,11 @@ fn fit(points: cli.FileOrDash, options: Fit) {
   }
 
   add_segments(options.into, [segment])
-  io.write_stdout(reports.fit_summary(track, segment))
   if reports.fit_warning(track, segment, options.tolerance) is some(warning) {
     Log.line("sail: warning: {system.unquoted_line(warning)}")
   }
+
+  io.write_stdout(reports.fit_summary(track, segment))
 }
 
 fn locate(segments: [Segment], query: Query) -> Vector {
