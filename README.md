@@ -62,11 +62,11 @@ The proofs cover the runs that don't panic or run out of memory. They start at t
 - A position is the sum of the winning links from the object up to the first body that it shares with the center, less those from the center up to that body. The sum is rounded as 64-bit numbers are.
 - Whenever those links exist, that position is given, unless it overflows. No other link is needed.
 - A link is reported missing just when the two bodies lead to no common body. Following links never hangs.
-- `position` prints only if every time has a position, and its table is made from those, in order. Turning them into digits is only tested.
+- `position` prints just when every time has a position, and all that it prints is a table made from those, in order. Turning them into digits is only tested.
 - A gap that's found for a missing-link message is real: the body has no link then, and the times and centers are those of its nearest links before and after. Which bodies the message names, and its words, are only tested.
 
 **Extracts**
-- Inside its range, the file that `extract` saves gives the same positions as the one that it read, to the last bit. Its coefficients are copies, and it covers no time outside the range.
+- Inside its range, the file that `extract` saves gives the same positions as the one that it read, to the last bit. Its coefficients are copies, and it covers no time outside the range. A range is only refused if no segment reaches into it.
 
 ## What's only tested
 

@@ -10,6 +10,11 @@ pub fn extract(segments: [Segment], range: Span) -> List<Segment> {
     range.start <= part.span.start and part.span.end <= range.end
   }
 
+  // Each part is clipped from a segment, so its coefficients are copies.
+  claim every part in result {
+    any segment in segments { identical(segment.clipped(range), some(part)) }
+  }
+
   segments.filter_map(segment => segment.clipped(range))
 }
 

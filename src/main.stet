@@ -91,6 +91,11 @@ fn add_segments(file: cli.File, added: [Segment]) {
 }
 
 fn fit(points: cli.FileOrDash, options: Fit) {
+  // The table is all that was read.
+  claim before tracks.parse(table_text) {
+    last io.Reader.read_all returned table_bytes and table_text.bytes == table_bytes
+  }
+
   // What's saved is one segment, of the bodies that were named, that gives back the table's points.
   claim before add_segments(file, added) {
     file.path() == options.into.path()
@@ -161,6 +166,13 @@ fn print_positions(segments: [Segment], object: Body, center: Body, times: [Time
 
   claim if succeeds { io.write_stdout returned _ }
 
+  // The table is written whenever every time has a position, and it's all that's printed.
+  claim if times.all(at => chains.position(segments, Query { object, center, at }) is :found(_)) {
+    io.write_stdout.calls.size == 1
+  }
+
+  claim never uses Stdout except [io.write_stdout]
+
   points = times.map(at => tracks.Point {
     time: at,
     position: locate(segments, Query { object, center, at }),
@@ -211,6 +223,13 @@ fn extract(file: cli.File, options: Extract) {
 
   claim if succeeds { io.save_new returned _ }
 
+  // A range is only refused if it has no part of any segment.
+  claim after load(_) returned whole {
+    io.save_new called or every segment in whole {
+      segment.span.end < options.start or options.end < segment.span.start
+    }
+  }
+
   parts = extracts.extract(load(file), Span { start: options.start, end: options.end })
   if parts.is_empty() {
     fail Failure.no_answer("{file.text()} has nothing from {options.start} to {options.end}")
@@ -229,6 +248,13 @@ fn run(command: Command) {
       and last load(source) returned loaded
       and source.path() == file.path()
       and identical(segments, loaded[..])
+  }
+
+  // The other commands get just what the command line gave, with a merge's files in its order.
+  claim before fit(points, options) { identical(command, Command.fit(points, options)) }
+  claim before extract(file, options) { identical(command, Command.extract(file, options)) }
+  claim before merge(files, options) {
+    command is :merge(named, given) and identical(files, named[..]) and identical(options, given)
   }
 
   match command {
