@@ -39,7 +39,8 @@ sail: no position of sail from earth at 2027-03-16T00:00:00Z: missing link: sail
 ```
 
 - `fit` and `merge` add to the end of the `--into` file, and make it if it's missing. Where an object's segments overlap, the one added last wins. It also wins over an older one that has its object and center swapped. `extract` only makes a new file.
-- The tolerance holds at the supplied points. Between them, `fit` follows an estimate from the nearby points, and warns if they seem too sparse or noisy. `--degree` sets the highest degree, which is 12 by default. A table named `-` is standard input.
+- The tolerance holds at the supplied points. Between them, `fit` follows an estimate from the nearby points, and warns if they seem too sparse or noisy. That's only a guess, which can miss a maneuver or greatly understate it, so fit the two sides of a maneuver separately.
+- `--degree` sets the highest degree, which is 12 by default. A table named `-` is standard input.
 - Times are RFC 3339, to the microsecond. A date means the midnight that begins it, even after `--to`. A span includes both ends.
 - The exit code is 1 if there's no answer, as for a missing link, and 2 for a bad argument or file.
 
