@@ -186,6 +186,7 @@ pub fn without_loops(take links: List<Link>, object: Body, center: Body) -> List
     )
   }
 
+  // Each chain now stops at its old top, or where its loop was cut.
   proof cut_gives_top(old links, links, object)
   proof cut_gives_top(old links, links, center)
   links
@@ -333,7 +334,6 @@ pub proof fn last_added_gives_the_position(older: [Segment], added: Segment, at:
   )
 
   spec link = Link { object: added.object, center: added.center, offset: added.position(at) }
-  prove identical(links_at(older + [added], at).last(), some(link))
   last_link_is_the_route(links_at(older + [added], at), link)
   prove identical(sum_of([link]) - sum_of([]), offset)
 }

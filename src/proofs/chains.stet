@@ -101,7 +101,6 @@ proof fn whole_chain_reaches_top(links: [Link], start: Body, whole: [Link]) {
     }
 
     prove body_after(start, whole, 0) != closing.center
-    prove every i in 0..whole.size { body_after(start, whole, i + 1) != closing.center }
   }
 }
 
@@ -158,9 +157,6 @@ proof fn chain_is_kept_or_cut(links: [Link], kept: [Link], start: Body, chain: [
   if chain.size > 0 {
     spec earlier = chain[..chain.size - 1]
     chain_is_kept_or_cut(links, kept, start, earlier)
-    prove if is_chain(kept, start, earlier) and newest(kept, end_of(start, earlier)) is none {
-      is_top(kept, start, end_of(start, earlier))
-    }
   }
 }
 
@@ -175,7 +171,6 @@ proof fn cut_gives_top(links: [Link], kept: [Link], start: Body) {
     }
   } by {
     chain_is_kept_or_cut(links, kept, start, chain)
-    prove if is_chain(kept, start, chain) { is_top(kept, start, end_of(start, chain)) }
   }
 }
 
@@ -194,12 +189,10 @@ proof fn last_link_is_the_route(all: List<Link>, link: Link) {
       }
     }
   } by {
-    prove ring[i].center == link.center
     prove ring[if i + 1 < ring.size { i + 1 } else { 0 }].object == link.center
   }
 
   prove not is_overridden(all, link.object)
-  prove is_chain(links, link.object, [link])
   prove every back: List<Link> {
     if is_chain(links, link.center, back) and end_of(link.center, back) == link.object { false }
   } by {
