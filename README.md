@@ -57,13 +57,13 @@ The proofs cover the runs that don't panic or run out of memory. They start at t
 - A file is never read unless its checksum matches, so one with any single byte changed is refused. Wider damage has about one chance in four billion of matching.
 
 **Positions**
-- Throughout its span, a file's last segment gives its object's position from its center, whatever came before it.
+- Throughout its span, a file's last segment gives its object's position from its center, whatever came before it, unless that position overflows.
 - Adding segments overrides their objects' links throughout their spans. The only other link that's set aside is the oldest one of a loop.
 - Otherwise a body has a link at just the times that its segments cover. No segment or stored polynomial is ever evaluated outside its span.
 - A position is the sum of the winning links from the object up to the first body that it shares with the center, less those from the center up to that body. The sum is rounded as 64-bit numbers are.
 - Whenever those links exist, that position is given, unless it overflows. No other link is needed.
 - A link is reported missing just when the two bodies lead to no common body. Following links never hangs.
-- `position` prints just when every time has a position, and all that it prints is a table made from those, in order. Turning them into digits is only tested.
+- Once it has read its file, `position` prints just when every time has a position, and all that it prints is a table made from those, in order. Turning them into digits is only tested.
 - A gap that's found for a missing-link message is real: the body has no link then, and the times and centers are those of its nearest links before and after. Which bodies the message names, and its words, are only tested.
 
 **Extracts**

@@ -250,6 +250,10 @@ fn run(command: Command) {
       and identical(segments, loaded[..])
   }
 
+  claim after load(_) returned _ {
+    command is not :position(_, _, _, _) or print_positions called
+  }
+
   // The other commands get just what the command line gave, with a merge's files in its order.
   claim before fit(points, options) { identical(command, Command.fit(points, options)) }
   claim before extract(file, options) { identical(command, Command.extract(file, options)) }
