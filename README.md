@@ -38,11 +38,18 @@ The last one is refused:
 sail: no position of sail from earth at 2027-03-16T00:00:00Z: missing link: sail -> earth (ends 2027-03-15T00:00:00Z)
 ```
 
-- `fit` and `merge` add to the end of the `--into` file, and make it if it's missing. Where an object's segments overlap, the one added last wins. It also wins over an older one that has its object and center swapped. `extract` only makes a new file.
-- The tolerance holds at the supplied points. Between them, `fit` follows an estimate from the nearby points, and warns if they seem too sparse or noisy. That's only a guess, which can miss a maneuver or greatly understate it, so fit the two sides of a maneuver separately.
+- `fit` and `merge` add to the end of the `--into` file, and make it if it's missing. Where an object's segments overlap, the one added last wins. `extract` only makes a new file.
 - `--degree` sets the highest degree, which is 12 by default. A table named `-` is standard input.
 - Times are RFC 3339, to the microsecond. A date means the midnight that begins it, even after `--to`. A span includes both ends.
 - The exit code is 1 if there's no answer, as for a missing link, and 2 for a bad argument or file.
+
+## Limits
+
+- Every day has 86,400 seconds, and a leap second is refused. Tabulate a path across one in a uniform scale, such as TDB.
+- All tables are in kilometers, on one set of axes. A file records neither, so `sail` can't check that.
+- The tolerance binds only at the supplied points. Between them, `fit` follows an estimate from the nearby points, and warns if they seem too sparse or noisy. That's only a guess, which can miss a maneuver or greatly understate it, so fit the two sides of a maneuver separately. A fit that gets a warning is still saved, and exits with 0.
+- Names ignore only the case of ASCII letters. "Šteins" and "šteins" are two bodies, and so are two encodings of an accent.
+- Where links form a loop, as when one segment has the Moon from the Earth and another the Earth from the Moon, the oldest of them gives way.
 
 ## What's proved
 
