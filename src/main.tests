@@ -1,4 +1,5 @@
 // These tests run the real main on a simulated machine.
+import math { tau }
 import server/scenarios {
   CommandResult, check_all_or_nothing, check_concurrent, read_file, read_file_bytes, run_command,
   write_file,
@@ -33,6 +34,10 @@ fn refusal(exit_code: u8, message: Str) -> CommandResult {
   CommandResult { exit_code, stderr: "sail: {message}\n" }
 }
 
+fn too_fine(smallest: Str) -> CommandResult {
+  refusal(1, "the tolerance is too fine: the smallest that this table allows is {smallest} km")
+}
+
 test "each fit adds a segment to the end of the file" with scenarios {
   with_tool(() => {
     expect output_of("{fit_plan} a") == "fitted 2 points with 1 piece; the largest error is 0 km\n"
@@ -63,6 +68,44 @@ test "a fit that's refused writes nothing" with scenarios {
     }
 
     expect read_file_bytes("a") is none
+  })
+}
+
+test "too fine a tolerance can't override a good orbit" with scenarios {
+  with_tool(() => {
+    start = Time.read("2027-01-01") else panic("that's a date")
+    var rows = "time,x,y,z\n"
+    for hour in 0..=8766 {
+      angle = tau * F64(hour) / 8766.0
+      (x, y) = (1.496e8 * angle.cos(), 1.496e8 * angle.sin())
+      rows.add("{Time(Int(start) + hour * 3_600_000_000)},{x.to_fixed(6)},{y.to_fixed(6)},0\n")
+    }
+
+    write_file("year.csv", rows)
+    fit_year = "fit year.csv --object earth --center sun --into a --tolerance"
+    expect run_command("{fit_year} 1e-6").exit_code == 0
+    before = read_file_bytes("a")
+    expect run_command("{fit_year} 1e-9") == too_fine("1.496e-7")
+    expect read_file_bytes("a") == before
+  })
+}
+
+test "a table's largest coordinate sets its smallest tolerance" with scenarios {
+  with_tool(() => {
+    write_file("two.csv", "time,x,y,z\n2027-01-01,0,-1e8,1e8\n2027-01-02,0,-1e8,1e8\n")
+    write_file("one.csv", "time,x,y,z\n2027-01-01,0,-1e8,0\n2027-01-02,0,-1e8,0\n")
+    write_file("dip.csv", "time,x,y,z\n2027-01-01,1,0,0\n2027-01-02,1,0,-4.5e9\n2027-01-03,1,0,0\n")
+    write_file("zeros.csv", "time,x,y,z\n2027-01-01,0,0,0\n2027-01-02,0,0,0\n")
+    within = "--object sail --center sun --into a --tolerance"
+    exact = "fitted 2 points with 1 piece; the largest error is 0 km\n"
+    expect output_of("fit two.csv {within} 1e-7") == exact
+    expect output_of("fit zeros.csv {within} 1e-30") == exact
+    expect output_of("fit zeros.csv {within} 5e-324") == exact
+
+    before = read_file_bytes("a")
+    expect run_command("fit one.csv {within} 9.9e-8") == too_fine("1e-7")
+    expect run_command("fit dip.csv {within} 1e-6") == too_fine("0.0000045")
+    expect read_file_bytes("a") == before
   })
 }
 
