@@ -13,6 +13,15 @@ pub type Tolerance = F64 where it > 0.0 and it.is_finite(), "has to be a distanc
 
 pub data Limits { tolerance: Tolerance, max_degree: Degree }
 
+// The track's largest coordinate over 10^15. Below that, rounding alone makes good pieces miss
+// their points, and the short ones that happen to hit them can be far off in between.
+pub fn smallest_tolerance(track: Track) -> F64 {
+  // This moves the decimal point, since a division can round above the tolerance that a user types
+  // for the same number, as 1124.9 / 1e15 does for 1.1249e-12.
+  (digits, exponent) = track.largest_coordinate().decimal_digits() else panic("a track is finite")
+  F64.from_decimal(digits, exponent - 15)
+}
+
 // Even a piece for just two points missed them, by rounding alone.
 pub data TooPrecise { span: Span }
 
@@ -108,6 +117,7 @@ pub fn fit(object: Body, center: Body, track: Track, limits: Limits) -> Segment 
   require object != center
   claim if succeeds { result.object == object and result.center == center }
   claim if succeeds { is_fit(result, track, limits.tolerance) }
+  claim if succeeds { limits.tolerance >= smallest_tolerance(track) }
 
   span = track.span_between(0, track.points.size - 1)
   Segment.of(object, center, span, fit_pieces(track, limits))

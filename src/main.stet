@@ -106,6 +106,12 @@ fn fit(points: cli.FileOrDash, options: Fit) {
       and fitting.is_fit(added[0], track, options.tolerance)
   }
 
+  // No file is made or changed unless the table allows the tolerance.
+  claim never uses files except [files.read, add_segments]
+  claim before add_segments(_, _) {
+    last tracks.parse returned track and options.tolerance >= fitting.smallest_tolerance(track)
+  }
+
   claim if succeeds { add_segments.calls.size == 1 and add_segments returned _ }
 
   // Once the segment is saved, any warning about it is given, whatever else fails.

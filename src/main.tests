@@ -109,6 +109,32 @@ test "a table's largest coordinate sets its smallest tolerance" with scenarios {
   })
 }
 
+// Numbers of up to 15 digits all differ as 64-bit numbers.
+type Digits = Int where 1 <= it <= 999_999_999_999_999
+type Exponent = Int where -290 <= it <= 290
+type Index = Int where 0 <= it <= 2
+
+test "any table allows the limit that it prints, and nothing below it" (
+  digits: Digits,
+  exponent: Exponent,
+  is_negative: Bool,
+  row: Index,
+  column: Index,
+) with scenarios {
+  with_tool(() => {
+    var cells = List.filled(3, List.filled(3, "{digits / 2}e{exponent}"))
+    cells[row][column] = "{if is_negative { -digits } else { digits }}e{exponent}"
+    var rows = "time,x,y,z\n"
+    for i, position in cells { rows.add("2027-01-0{i + 1},{position.join(",")}\n") }
+
+    fit_within = "fit - --object sail --center sun --into a --tolerance"
+    limit = "{digits}e{exponent - 15}".to_float() else panic("that's a number")
+    expect run_command("{fit_within} {limit.nextafter(0.0)}", input: rows) == too_fine("{limit}")
+    expect read_file_bytes("a") is none
+    expect run_command("{fit_within} {limit}", input: rows).exit_code == 0
+  })
+}
+
 test "a fit refuses a name with any kind of space at an end" with scenarios {
   with_tool(() => {
     for name in ["moon ", "moon\u{a0}", "\u{202f}moon", "moon\u{3000}"] {
