@@ -11,9 +11,11 @@ None.
 5. Extracting a date range changes no position inside it, by even a bit.
 6. No command loses a segment that I stored, even in a crash or beside another run.
 7. A damaged file is refused, and never read as another path.
+8. No fit is saved with a tolerance below its table's limit, and a refused fit leaves my file just as it was.
 
 ## Other rules
 - The tolerance is a straight-line distance, and not a limit on each axis.
+- A table's smallest tolerance is worked out in decimal, so 1124.9 allows 1.1249e-12. Coordinates and tolerances are first read as 64-bit numbers, so digits past the 15th may be rounded.
 - A table needs at least two rows, with rising times. Its columns may come in any order, and others are ignored, but no two may have the same name.
 - A segment covers all the time from its table's first row to its last. To leave a hole uncovered, fit the two sides separately.
 - `fit` warns when it estimates that the path may be off by over ten tolerances between two points.

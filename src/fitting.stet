@@ -22,6 +22,15 @@ pub fn smallest_tolerance(track: Track) -> F64 {
   F64.from_decimal(digits, exponent - 15)
 }
 
+pub data BelowLimit { smallest: F64 }
+
+pub BelowLimit is Shown {
+  // The number has all its digits, so that it passes when it's typed back.
+  fn text(self) -> Text {
+    "the tolerance is too fine: the smallest that this table allows is {@smallest} km"
+  }
+}
+
 // Even a piece for just two points missed them, by rounding alone.
 pub data TooPrecise { span: Span }
 
@@ -118,6 +127,10 @@ pub fn fit(object: Body, center: Body, track: Track, limits: Limits) -> Segment 
   claim if succeeds { result.object == object and result.center == center }
   claim if succeeds { is_fit(result, track, limits.tolerance) }
   claim if succeeds { limits.tolerance >= smallest_tolerance(track) }
+  claim if limits.tolerance >= smallest_tolerance(track) { never fails BelowLimit }
+
+  smallest = smallest_tolerance(track)
+  if not (limits.tolerance >= smallest) { fail BelowLimit { smallest } }
 
   span = track.span_between(0, track.points.size - 1)
   Segment.of(object, center, span, fit_pieces(track, limits))

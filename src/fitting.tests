@@ -35,17 +35,29 @@ test "a span is divided at a sharp turn" {
     == [(100, 2), (200, 2)]
 }
 
-test "a tolerance that's finer than rounding is met where points can be hit exactly" {
+test "a tolerance that's finer than rounding is refused, even if the points can be hit exactly" {
   track = track_of(List.filled_by(50, i => i * 10), orbit)
-  segment = fit_sail(track, 1e-20)
-  expect track.points.all(point => segment.position(point.time) == point.position)
+  expect fit_sail(track, 1e-20) fails BelowLimit { .. }
 }
 
 test "a tolerance that rounding alone breaks is refused" {
   lopsided = track_of([0, 10], tick => vec3(if tick == 0 { 1e9 } else { 1e-9 }, 0.0, 0.0))
-  expect fit_sail(lopsided, 1e-20) fails TooPrecise { .. }
+  expect fit_sail(lopsided, 1e-20) fails BelowLimit { .. }
   huge = track_of([-1, 1], tick => vec3(F64(tick) * F64.max_value(), 0.0, 0.0))
-  expect fit_sail(huge, 1.0) fails TooPrecise { .. }
+  expect fit_sail(huge, 1.0) fails BelowLimit { .. }
+  expect fit_sail(huge, 1e294) fails TooPrecise { .. }
+}
+
+test "the smallest tolerance has the largest coordinate's digits" {
+  (x, smallest) = each(
+    (1124.9, 1.1249e-12),
+    (-149_597_870.700001, 1.49597870700001e-7),
+    (F64.max_value(), 1.7976931348623157e293),
+    (1e-308, 1e-323),
+    (5e-324, 0.0),
+    (-0.0, 0.0),
+  )
+  expect smallest_tolerance(track_of([0, 1], _ => vec3(x, 0.0, 0.0))) == smallest
 }
 
 // How far the fit strays from the true path, at any time.

@@ -57,7 +57,7 @@ test "a fit that's refused writes nothing" with scenarios {
       == refusal(2, "-: a path needs at least two points")
     expect run_command(from_input, input: [255]) == refusal(2, "-: it isn't UTF-8 text")
     expect run_command(
-      from_input,
+      "{from_input} --tolerance {each("1", "1e293")}",
       input: "time,x,y,z\n2027-03-01,1e308,0,0\n2027-03-02,-1e308,0,0",
     ).exit_code == 1
     for mistake in [
@@ -340,7 +340,7 @@ test "a table that's too sparse is fitted, with a warning" with scenarios {
 test "a sum that overflows is refused, with its reason" with scenarios {
   with_tool(() => {
     write_file("far.csv", "time,x,y,z\n2027-03-01,1e308,0,0\n2027-03-09,1e308,0,0\n")
-    fit_far = "fit far.csv --tolerance 1 --into a"
+    fit_far = "fit far.csv --tolerance 1e293 --into a"
     ask = "position a sail sun 2027-03-04"
     no_position = "no position of sail from sun at 2027-03-04T00:00:00Z"
     prepare(["{fit_far} --object sail --center earth", "{fit_far} --object earth --center sun"])
