@@ -38,6 +38,10 @@ fn too_fine(smallest: Str) -> CommandResult {
   refusal(1, "the tolerance is too fine: the smallest that this table allows is {smallest} km")
 }
 
+fn hidden_in(option: Str) -> CommandResult {
+  refusal(2, "{option}: the name has an invisible character or an unusual space (see --help)")
+}
+
 test "each fit adds a segment to the end of the file" with scenarios {
   with_tool(() => {
     expect output_of("{fit_plan} a") == "fitted 2 points with 1 piece; the largest error is 0 km\n"
@@ -145,6 +149,21 @@ test "a fit refuses a name with any kind of space at an end" with scenarios {
     }
 
     expect read_file_bytes("a") is none
+  })
+}
+
+test "a correction under a pasted name is refused" with scenarios {
+  with_tool(() => {
+    prepare(["{fit_plan} a"])
+    before = read_file_bytes("a")
+    for name in ["sail\u{200b}", "\u{feff}sail", "solar\u{a0}cruiser"] {
+      for option in ["--object", "--center"] {
+        expect run_command("{fit_update} a {option} '{name}'") == hidden_in(option)
+      }
+    }
+
+    expect read_file_bytes("a") == before
+    expect output_of("list a").lines().size == 2
   })
 }
 
