@@ -11,6 +11,11 @@ fn is_name(text: Str) -> Bool {
     and not text.chars.any(char => char.is_unsafe_to_print())
 }
 
+// A name that does can look just like another body's, and yet not override it.
+pub fn hides_character(name: Str) -> Bool {
+  name.chars.any(char => unicode.is_default_ignorable(char) or (char.is_space() and char != ' '))
+}
+
 // The name on a new segment. With a no-break space at its end, it would look like another body's
 // name and not override it. A Body still allows that, since files may already have such names.
 pub type TrimmedBody = Body

@@ -112,6 +112,14 @@ fn fit(points: cli.FileOrDash, options: Fit) {
     last tracks.parse returned track and options.tolerance >= fitting.smallest_tolerance(track)
   }
 
+  // Nor is one made or changed if either name hides a character.
+  claim before add_segments(_, added) {
+    every segment in added {
+      not bodies.hides_character(segment.object.name)
+        and not bodies.hides_character(segment.center.name)
+    }
+  }
+
   claim if succeeds { add_segments.calls.size == 1 and add_segments returned _ }
 
   // Once the segment is saved, any warning about it is given, whatever else fails.

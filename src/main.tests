@@ -4,7 +4,7 @@ import server/scenarios {
   CommandResult, check_all_or_nothing, check_concurrent, read_file, read_file_bytes, run_command,
   write_file,
 }
-import ./samples { still_segment }
+import ./samples { hidden_ranges, still_segment }
 
 const fit_plan = "fit plan.csv --object Sail --center Earth --tolerance 0.001 --into"
 const fit_update = "fit update.csv --object sail --center earth --tolerance 0.001 --into"
@@ -167,11 +167,37 @@ test "a correction under a pasted name is refused" with scenarios {
   })
 }
 
+test "a fit says so for each kind of hidden character, anywhere in either name" with scenarios {
+  with_tool(() => {
+    option = each("--object", "--center")
+    for code in hidden_ranges.flat_map(((first, last)) => [first, last]) {
+      char = Char.of(code) else panic("that's a character")
+      for name in ["{char}Moon", "Mo{char}on", "Moon{char}", "{char}"] {
+        expect run_command("{fit_plan} a {option} '{name}'") == hidden_in(option)
+      }
+    }
+
+    expect read_file_bytes("a") is none
+  })
+}
+
 test "a file that already has such a name can still be used" with scenarios {
   with_tool(() => {
-    write_file("a", segment_file.encode([still_segment("moon\u{a0}", "earth", 0, 1, 5.0)]))
-    prepare(["{fit_plan} a"])
-    expect output_of("position a 'moon\u{a0}' earth 1970-01-01").ends_with(",5,0,0\n")
+    name = each("moon\u{a0}", "moon\u{200b}", "\u{feff}moon", "mo\u{a0}on")
+    write_file("a", segment_file.encode([
+      still_segment(name, "earth", 0, 1, 5.0),
+      still_segment("moon", name, 0, 1, 2.0),
+    ]))
+    prepare([
+      "{fit_plan} a",
+      "merge a --into b",
+      "extract b --from 1970-01-01 --to 1970-01-02 --out c",
+    ])
+    for file in ["a", "b", "c"] {
+      expect output_of("list {file}").count(name) == 2
+      expect output_of("position {file} '{name}' earth 1970-01-01").ends_with(",5,0,0\n")
+      expect output_of("position {file} moon '{name}' 1970-01-01").ends_with(",2,0,0\n")
+    }
   })
 }
 

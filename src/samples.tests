@@ -8,6 +8,37 @@ import ./tracks { Point, Track }
 
 pub fn body(name: Str) -> Body { Body.read(name) else panic("that's a name") }
 
+// The first and last code of each run of Unicode's Default_Ignorable_Code_Point, and then of its
+// White_Space without U+0020.
+pub const hidden_ranges: List<(u32, u32)> = [
+  (0xad, 0xad),
+  (0x34f, 0x34f),
+  (0x61c, 0x61c),
+  (0x115f, 0x1160),
+  (0x17b4, 0x17b5),
+  (0x180b, 0x180f),
+  (0x200b, 0x200f),
+  (0x202a, 0x202e),
+  (0x2060, 0x206f),
+  (0x3164, 0x3164),
+  (0xfe00, 0xfe0f),
+  (0xfeff, 0xfeff),
+  (0xffa0, 0xffa0),
+  (0xfff0, 0xfff8),
+  (0x1bca0, 0x1bca3),
+  (0x1d173, 0x1d17a),
+  (0xe0000, 0xe0fff),
+  (0x9, 0xd),
+  (0x85, 0x85),
+  (0xa0, 0xa0),
+  (0x1680, 0x1680),
+  (0x2000, 0x200a),
+  (0x2028, 0x2029),
+  (0x202f, 0x202f),
+  (0x205f, 0x205f),
+  (0x3000, 0x3000),
+]
+
 pub fn between(start: Int, end: Int) -> Span { Span { start: Time(start), end: Time(end) } }
 
 // A piece that stays at `x` on the x axis.
