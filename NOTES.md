@@ -11,7 +11,8 @@ None.
 5. Extracting a date range changes no position inside it, by even a bit.
 6. No command loses a segment that I stored, even in a crash or beside another run.
 7. A damaged file is refused, and never read as another path.
-8. No fit is saved with a tolerance below its table's limit, and a refused fit leaves my file just as it was.
+8. No fit is saved with a tolerance below its table's limit, or with a name that hides a character, and a refused fit leaves my file just as it was.
+9. Every file that an earlier version opened still opens, and gives the same positions.
 
 ## Other rules
 - The tolerance is a straight-line distance, and not a limit on each axis.
@@ -20,7 +21,8 @@ None.
 - A segment covers all the time from its table's first row to its last. To leave a hole uncovered, fit the two sides separately.
 - `fit` warns when it estimates that the path may be off by over ten tolerances between two points.
 - Where two pieces meet, the path may jump by up to twice the tolerance.
-- `fit` refuses a name with any kind of space at an end. A file that already has one with a space outside ASCII is still read.
+- `fit` refuses a name with an ordinary space at an end. Those inside a name are kept, and two differ from one.
+- `fit` refuses a name that hides a character even if the file already has that name.
 - A time that's finer than a microsecond is refused, and never rounded.
 - A newer segment wins even if it has another center, and even if that center's own link is missing.
 - When the oldest link of a loop gives way, a segment that it overrode isn't used either.

@@ -50,6 +50,7 @@ sail: no position of sail from earth at 2027-03-16T00:00:00Z: missing link: sail
 - The tolerance binds only at the supplied points. Between them, `fit` follows an estimate from the nearby points, and warns if they seem too sparse or noisy. That's only a guess, which can miss a maneuver or greatly understate it, so fit the two sides of a maneuver separately. A fit that gets a warning is still saved, and exits with 0.
 - The smallest tolerance that a table allows is the largest absolute value of any x, y or z in it, divided by 10^15. `fit` refuses a finer one with exit code 1, and gives that number.
 - Names ignore only the case of ASCII letters. "Šteins" and "šteins" are two bodies, and so are two encodings of an accent.
+- `fit` refuses, with exit code 2, an object or a center that has an invisible character (Unicode's Default_Ignorable_Code_Point) or any space other than U+0020. Files that already have such names can still be listed, merged, extracted and queried by those names.
 - Where links form a loop, as when one segment has the Moon from the Earth and another the Earth from the Moon, the oldest of them gives way.
 
 ## What's proved
@@ -59,6 +60,7 @@ The proofs cover the runs that don't panic or run out of memory. They start at t
 **Fitting**
 - The segment that `fit` saves has the bodies that you named, covers the time from the first point to the last, and gives back every point within your tolerance. This holds because each piece is checked against its points on every run, and divided if it misses. Reading the table, and that a fit is found at all, are only tested.
 - `fit` makes or changes no file if the tolerance is below the table's limit, and no other tolerance is refused as being below it. The largest coordinate is always found. Dividing it by 10^15, and printing the result, are only tested.
+- `fit` never saves a new segment whose object or center hides a character. Which characters count is only tested, for every code point.
 
 **Files**
 - A file that `sail` writes reads back as the same segments, in order and bit for bit.

@@ -11,15 +11,21 @@ fn is_name(text: Str) -> Bool {
     and not text.chars.any(char => char.is_unsafe_to_print())
 }
 
-// A name that does can look just like another body's, and yet not override it.
+// With such a character, a name can look just like another body's, and yet not override it.
 pub fn hides_character(name: Str) -> Bool {
   name.chars.any(char => unicode.is_default_ignorable(char) or (char.is_space() and char != ' '))
 }
 
-// The name on a new segment. With a no-break space at its end, it would look like another body's
-// name and not override it. A Body still allows that, since files may already have such names.
-pub type TrimmedBody = Body
-  where it.name == unicode.trim(it.name), "must have no spaces at its ends"
+// The name for a new segment, as it was typed. A Body may hide characters, since files may already
+// have such names. They're looked for in the lower case that's saved, and before any other fault,
+// so that a tab or a direction mark gets their message too.
+pub type NewName = Text
+  where not hides_character(it.lower_ascii()),
+    "the name has an invisible character or an unusual space",
+    Body.read(it) is not none,
+    "must be a name, with no control characters and no spaces at its ends"
+
+pub fn Body.named(name: NewName) -> Body { Body.read(name) else panic("a new name is a name") }
 
 pub Body is Shown {
   fn text(self) -> Text { @name }
@@ -37,6 +43,6 @@ pub Body is FromText {
 expect Body.read("Solar Cruiser") == Body { name: "solar cruiser" }
 expect Body.read("Šteins") == Body { name: "Šteins" }
 
-test "a name can't be empty or hide anything" {
+test "a name can't be empty, be padded or have a control character" {
   expect Body.read(each("", " sail", "sail ", "a\nb", "a\tb", "a\u{1b}[2J")) is none
 }

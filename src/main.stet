@@ -2,7 +2,7 @@
 import cli
 import io
 import system
-import ./bodies { Body, TrimmedBody }
+import ./bodies { Body, NewName }
 import ./chains { Query }
 import ./extracts
 import ./fitting { Limits, Tolerance }
@@ -32,12 +32,12 @@ type Times = List<Time> where it.size > 0
 type Files = List<cli.File> where it.size > 0
 
 data Fit {
-  object: TrimmedBody,   // the body whose path this is
-  center: TrimmedBody,   // the body that it's measured from
+  object: NewName,       // the body whose path this is
+  center: NewName,       // the body that it's measured from
   tolerance: Tolerance,  // how far the fit may be from any point
   degree: Degree = 12,   // the highest degree to use
   into: cli.File,        // the file to add to, which is made if it's missing
-} where object != center, "an object can't be its own center"
+} where Body.named(object) != Body.named(center), "an object can't be its own center"
 
 data Merge {
   into: cli.File,  // the file to add to, which is made if it's missing
@@ -100,8 +100,8 @@ fn fit(points: cli.FileOrDash, options: Fit) {
   claim before add_segments(file, added) {
     file.path() == options.into.path()
       and added.size == 1
-      and added[0].object == options.object
-      and added[0].center == options.center
+      and added[0].object == Body.read(options.object)
+      and added[0].center == Body.read(options.center)
       and last tracks.parse returned track
       and fitting.is_fit(added[0], track, options.tolerance)
   }
@@ -130,9 +130,8 @@ fn fit(points: cli.FileOrDash, options: Fit) {
   text = contents.utf8() else fail Failure.bad_file("{points.text()}: it isn't UTF-8 text")
   track = tracks.parse(text) catch e { fail Failure.bad_file("{points.text()}: {e}") }
   limits = Limits { tolerance: options.tolerance, max_degree: options.degree }
-  segment = fitting.fit(options.object, options.center, track, limits) catch e {
-    fail Failure.no_answer("{e}")
-  }
+  (object, center) = (Body.named(options.object), Body.named(options.center))
+  segment = fitting.fit(object, center, track, limits) catch e { fail Failure.no_answer("{e}") }
 
   add_segments(options.into, [segment])
   if reports.fit_warning(track, segment, options.tolerance) is some(warning) {

@@ -144,7 +144,8 @@ test "a fit refuses a name with any kind of space at an end" with scenarios {
     for name in ["moon ", "moon\u{a0}", "\u{202f}moon", "moon\u{3000}"] {
       for option in ["--object", "--center"] {
         outcome = run_command("{fit_plan} a {option} '{name}'")
-        expect outcome.exit_code == 2 and outcome.stderr.contains("no spaces at its ends")
+        reason = if name == "moon " { "no spaces at its ends" } else { "an unusual space" }
+        expect outcome.exit_code == 2 and outcome.stderr.contains(reason)
       }
     }
 
@@ -197,6 +198,18 @@ test "a file that already has such a name can still be used" with scenarios {
       expect output_of("list {file}").count(name) == 2
       expect output_of("position {file} '{name}' earth 1970-01-01").ends_with(",5,0,0\n")
       expect output_of("position {file} moon '{name}' 1970-01-01").ends_with(",2,0,0\n")
+    }
+  })
+}
+
+test "a name may have accents and ordinary spaces, and only ASCII's case is ignored"
+    with scenarios {
+  with_tool(() => {
+    prepare(["{fit_plan} a --object Šteins --center 'Solar Cruiser'"])
+    expect output_of("position a ŠTEINS 'solar cruiser' 2027-03-01").ends_with(",1,2,3\n")
+    for other in ["šteins", "S\u{30c}teins"] {
+      outcome = run_command("position a {other} 'solar cruiser' 2027-03-01")
+      expect outcome.exit_code == 1 and outcome.stdout == "" and outcome.stderr.contains("missing")
     }
   })
 }
