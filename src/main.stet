@@ -96,6 +96,13 @@ fn fit(points: cli.FileOrDash, options: Fit) {
     last io.Reader.read_all returned table_bytes and table_text.bytes == table_bytes
   }
 
+  // The fit is asked for that table, at the tolerance that was given.
+  claim before fitting.fit(_, _, track, limits) {
+    last tracks.parse returned parsed
+      and identical(track, parsed)
+      and limits.tolerance == options.tolerance
+  }
+
   // What's saved is one segment, of the bodies that were named, that gives back the table's points.
   claim before add_segments(file, added) {
     file.path() == options.into.path()
