@@ -13,10 +13,14 @@ None.
 7. A damaged file is refused, and never read as another path.
 8. No fit is saved with a tolerance below its table's limit, or with a name that hides a character, and a refused fit leaves my file just as it was.
 9. Every file that an earlier version opened still opens, and gives the same positions.
+10. With a velocity tolerance, every velocity that I supplied comes back within it, or the fit is refused.
+11. A state's position is just what `position` gives, and its velocity comes from the same pieces of the same segments. An extract changes neither inside its range, by even a bit.
+12. A range prints just what its times would print if I listed them.
 
 ## Other rules
 - The tolerance is a straight-line distance, and not a limit on each axis.
-- A table's smallest tolerance is worked out in decimal, so 1124.9 allows 1.1249e-12. Coordinates and tolerances are first read as 64-bit numbers, so digits past the 15th may be rounded.
+- A table's smallest tolerances are worked out in decimal, so a coordinate of 1124.9 allows 1.1249e-12. Tables and tolerances are first read as 64-bit numbers, so digits past the 15th may be rounded.
+- If both tolerances are too fine, `fit` reports `--tolerance`.
 - A table needs at least two rows, with rising times. Its columns may come in any order, and others are ignored, but no two may have the same name.
 - A segment covers all the time from its table's first row to its last. To leave a hole uncovered, fit the two sides separately.
 - `fit` warns when it estimates that the path may be off by over ten tolerances between two points.
@@ -28,7 +32,9 @@ None.
 - When the oldest link of a loop gives way, a segment that it overrode isn't used either.
 - A body's position from itself is always zero, and needs no segment.
 - A position that's too large for 64-bit numbers is refused.
-- `position` prints nothing unless every time has a position, and reports the first that doesn't.
+- A velocity is refused if any link's, or any sum on the way, is too large for 64-bit numbers. `position` still answers then.
+- `position` and `state` print nothing unless every time has an answer, and report the first that doesn't. Where there's no position, they give the same message.
+- A step is written as digits with at most one point, and no sign, exponent or unit. It may be longer than the range, and may have zeros past the sixth place.
 - A file can't be merged into itself. Merging a file twice adds its segments twice.
 - An extract may be only partly covered, but one that would be empty is refused.
 - `fit` saves and warns before it prints its summary. If that can't be written, it exits with 2, but the segment stays.
