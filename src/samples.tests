@@ -46,6 +46,12 @@ pub fn still_piece(start: Int, end: Int, x: F64) -> Piece {
   Piece { span: between(start, end), coefficients: [vec3(x, 0.0, 0.0)] }
 }
 
+// A piece that passes the origin halfway through, at `speed` km/s along the x axis.
+pub fn moving_piece(start: Int, end: Int, speed: F64) -> Piece {
+  reach = speed * (F64(end - start) / 2e6)
+  Piece { span: between(start, end), coefficients: [vec3(0.0, 0.0, 0.0), vec3(reach, 0.0, 0.0)] }
+}
+
 // A circular orbit of 7,000 km, which takes 6,283 ticks.
 pub fn orbit(tick: Int) -> Vector {
   angle = F64(tick) / 1000.0

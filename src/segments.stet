@@ -61,6 +61,19 @@ pub fn Segment.position(self, at: Time) -> Vector {
   @pieces[@piece_index(at)].position(at)
 }
 
+pub fn Segment.velocity(self, at: Time) -> Vector {
+  proved require @span.has(at)
+
+  // One piece gives both the position and the velocity, even at a join.
+  claim any piece in @pieces {
+    piece.span.has(at)
+      and identical(@position(at), piece.position(at))
+      and identical(result, piece.velocity(at))
+  }
+
+  @pieces[@piece_index(at)].velocity(at)
+}
+
 // Returns the part of the segment that's in a range. The pieces at its ends are kept whole, since a
 // shorter piece would need other coefficients.
 pub fn Segment.clipped(self, range: Span) -> Segment? {

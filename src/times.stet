@@ -1,6 +1,8 @@
 // Times and spans. They're whole numbers, so whether a span has a time never hangs on rounding.
 import time
 
+pub const micros_per_second = 1_000_000
+
 const earliest = time.min_millis * 1000
 const latest = time.max_millis * 1000 + 999
 
@@ -41,6 +43,10 @@ pub Time is FromText {
 
     Time.from_micros(timestamp.moment().micros())
   }
+}
+
+pub fn seconds_between(since: Time, until: Time) -> F64 {
+  F64(Int(until) - Int(since)) / F64(micros_per_second)
 }
 
 // A span includes both of its ends.
