@@ -1,5 +1,5 @@
-// Finds one body's position from another by chaining links. Time only matters in `links_at`, so
-// two files that have the same links at a time give the same positions then.
+// Finds one body's position and velocity from another by chaining links. Time only matters in
+// `links_at`, so two files that have the same links at a time give the same answers then.
 part proofs/chains
 
 import vectors { Vec3 }
@@ -9,7 +9,7 @@ import ./segments { Segment }
 import ./times { Time }
 
 // What one segment says at one time.
-pub data Link { object: Body, center: Body, offset: Vector }
+pub data Link { object: Body, center: Body, offset: Vector, velocity: Vector }
 
 pub fn link_at(segment: Segment, at: Time) -> Link? {
   claim (result is not none) == (segment.span.start <= at <= segment.span.end)
@@ -17,10 +17,16 @@ pub fn link_at(segment: Segment, at: Time) -> Link? {
     link.object == segment.object
       and link.center == segment.center
       and identical(link.offset, segment.position(at))
+      and identical(link.velocity, segment.velocity(at))
   }
 
   if not segment.span.has(at) { return none }
-  Link { object: segment.object, center: segment.center, offset: segment.position(at) }
+  Link {
+    object: segment.object,
+    center: segment.center,
+    offset: segment.position(at),
+    velocity: segment.velocity(at),
+  }
 }
 
 // Returns the links oldest first, like the segments.
@@ -333,7 +339,65 @@ pub proof fn last_added_gives_the_position(older: [Segment], added: Segment, at:
     if offset.is_finite() { Answer.found(offset) } else { Answer.too_far },
   )
 
-  spec link = Link { object: added.object, center: added.center, offset: added.position(at) }
+  spec link = Link {
+    object: added.object,
+    center: added.center,
+    offset: added.position(at),
+    velocity: added.velocity(at),
+  }
+
   last_link_is_the_route(links_at(older + [added], at), link)
   prove identical(sum_of([link]) - sum_of([]), offset)
+}
+
+// Adds a chain's velocities in the same order as its offsets.
+spec fn velocity_of(chain: [Link]) -> Vector {
+  last = chain.last() else return Vec3.zero()
+  velocity_of(chain[..chain.size - 1]) + last.velocity
+}
+
+fn total_velocity(chain: [Link]) -> Vector {
+  claim identical(result, velocity_of(chain))
+
+  var total: Vector = Vec3.zero()
+  for link in chain { total += link.velocity }
+  total
+}
+
+pub data State { time: Time, position: Vector, velocity: Vector }
+
+// Returns none if there's no position, or if the velocity is too large for 64-bit numbers.
+pub fn state(segments: [Segment], query: Query) -> State? {
+  spec links = without_loops(links_at(segments, query.at), query.object, query.center)
+
+  // A state has just the position that `position` gives, so there's none where that refuses.
+  claim if result is some(found) {
+    found.time == query.at
+      and identical(position(segments, query), Answer.found(found.position))
+      and found.velocity.is_finite()
+  }
+
+  // The velocity is added along the same links. The state is given unless either sum overflows.
+  claim every up: List<Link> {
+    every down: List<Link> {
+      if is_route(links, query.object, query.center, up, down) {
+        if result is some(found) {
+          identical(found.velocity, velocity_of(up) - velocity_of(down))
+        } else {
+          not (sum_of(up) - sum_of(down)).is_finite()
+            or not (velocity_of(up) - velocity_of(down)).is_finite()
+        }
+      }
+    }
+  }
+
+  claim terminates
+
+  winners = without_loops(links_at(segments, query.at), query.object, query.center)
+  :joined(rising, falling) = route(winners, query.object, query.center) else return none
+  offset = total_offset(rising) - total_offset(falling)
+  velocity = total_velocity(rising) - total_velocity(falling)
+  if not offset.is_finite() or not velocity.is_finite() { return none }
+
+  State { time: query.at, position: offset, velocity }
 }

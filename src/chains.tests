@@ -1,5 +1,8 @@
 import vectors { vec3 }
-import ./samples { Name, Sketch, Tick, body, segments_of, still_segment }
+import ./pieces { Piece }
+import ./samples {
+  Name, Sketch, Tick, between, body, moving_piece, segment_of, segments_of, still_segment,
+}
 
 fn ask(segments: [Segment], object: Str, center: Str, tick: Int) -> Answer {
   position(segments, Query { object: body(object), center: body(center), at: Time(tick) })
@@ -50,6 +53,31 @@ test "a sum that overflows isn't a position" {
   expect ask(segments, "a", "c", 0) == :too_far
 }
 
+test "a velocity is the winning segment's, even at the edges of an override" {
+  segments = [
+    segment_of("sail", "earth", moving_piece(0, 4_000_000, 3.0)),
+    segment_of("sail", "earth", moving_piece(1_000_000, 2_000_000, -5.0)),
+  ]
+  states = [0, 999_999, 1_000_000, 2_000_000, 2_000_001, 4_000_000].filter_map(tick => {
+    state(segments, Query { object: body("sail"), center: body("earth"), at: Time(tick) })
+  })
+
+  expect states.map(found => found.velocity.x) == [3.0, 3.0, -5.0, -5.0, 3.0, 3.0]
+}
+
+test "a velocity that overflows costs only the states that need it" {
+  dash = Piece { span: between(0, 2), coefficients: [Vec3.zero(), vec3(1e308, 0.0, 0.0)] }
+  segments = [
+    segment_of("a", "b", moving_piece(0, 2, 1e308)),
+    segment_of("b", "c", moving_piece(0, 2, 1e308)),
+    segment_of("c", "d", dash),
+  ]
+  (object, center, has_state) = each(("a", "b", true), ("a", "c", false), ("c", "d", false))
+  query = Query { object: body(object), center: body(center), at: Time(1) }
+  expect position(segments, query) == at_x(0.0)
+  expect (state(segments, query) is not none) == has_state
+}
+
 // A plain model of which links win. From the newest back, it takes each object's first link, unless
 // those that it has taken already join that link's two bodies.
 fn winning_links(segments: [Segment], at: Time) -> List<Link> {
@@ -65,6 +93,7 @@ fn winning_links(segments: [Segment], at: Time) -> List<Link> {
         object: segment.object,
         center: segment.center,
         offset: segment.position(at),
+        velocity: segment.velocity(at),
       })
     }
   }
@@ -72,11 +101,11 @@ fn winning_links(segments: [Segment], at: Time) -> List<Link> {
   winners
 }
 
-// The bodies that a walk passes, and where its first body is from its last.
-data Walk { bodies: List<Body>, offset: Vector = vec3(0.0, 0.0, 0.0) }
+// The bodies that a walk passes, and where its first body is and how it moves from its last.
+data Walk { bodies: List<Body>, offset: Vector = Vec3.zero(), velocity: Vector = Vec3.zero() }
 
-fn Walk.then(self, next: Body, offset: Vector) -> Walk {
-  Walk { bodies: @bodies + [next], offset: @offset + offset }
+fn Walk.then(self, next: Body, offset: Vector, velocity: Vector) -> Walk {
+  Walk { bodies: @bodies + [next], offset: @offset + offset, velocity: @velocity + velocity }
 }
 
 // A plain model, which knows nothing of chains. It tries every way to walk from the object to the
@@ -92,11 +121,11 @@ fn walks_between(links: [Link], object: Body, center: Body) -> List<Walk> {
 
     for link in links {
       if link.object == here and not walk.bodies.has(link.center) {
-        pending.push(walk.then(link.center, link.offset))
+        pending.push(walk.then(link.center, link.offset, link.velocity))
       }
 
       if link.center == here and not walk.bodies.has(link.object) {
-        pending.push(walk.then(link.object, -link.offset))
+        pending.push(walk.then(link.object, -link.offset, -link.velocity))
       }
     }
   }
@@ -122,12 +151,17 @@ fn check_every_pair(segments: [Segment], at: Time) {
   for object in bodies {
     for center in bodies {
       answer = position(segments, Query { object, center, at })
+      moving = state(segments, Query { object, center, at })
       match walks_between(links, object, center)[..] {
         [] => {
           expect answer == :missing_link(top_above(links, object), top_above(links, center))
+          expect moving is none
         }
         [walk] => {
           expect answer is :found(offset) and (offset - walk.offset).length() < 1e-9
+          expect moving is some(found)
+            and answer == :found(found.position)
+            and (found.velocity - walk.velocity).length() < 1e-6  // These reach 10^8 km/s.
         }
         else => panic("the winning links form no loop")
       }

@@ -1,7 +1,7 @@
 // Cuts a file's segments down to a range of time.
-import ./chains { Query, links_at, position }
+import ./chains { Query, links_at, position, state }
 import ./segment_file { decode, encode }
-import ./segments { Segment, clipping_keeps_positions }
+import ./segments { Segment, clipping_keeps_states }
 import ./times { Span, Time }
 
 pub fn extract(segments: [Segment], range: Span) -> List<Segment> {
@@ -18,23 +18,25 @@ pub fn extract(segments: [Segment], range: Span) -> List<Segment> {
   segments.filter_map(segment => segment.clipped(range))
 }
 
-// Inside its range, an extract gives the same position to the last bit, or refuses it as the whole
-// file does.
-pub proof fn positions_are_unchanged(segments: [Segment], range: Span, query: Query) {
+// Inside its range, an extract gives the same position and state to the last bit, or refuses them
+// as the whole file does.
+pub proof fn answers_are_unchanged(segments: [Segment], range: Span, query: Query) {
   require range.start <= query.at <= range.end
   claim identical(position(extract(segments, range), query), position(segments, query))
+  claim identical(state(extract(segments, range), query), state(segments, query))
 
   links_are_unchanged(segments, range, query.at)
 }
 
 // So it does once it has been saved and read back.
-pub proof fn saved_positions_are_unchanged(file: [u8], range: Span, query: Query) {
+pub proof fn saved_answers_are_unchanged(file: [u8], range: Span, query: Query) {
   require range.start <= query.at <= range.end
   claim if decode(file) returns whole {
     identical(position(decode(encode(extract(whole, range))), query), position(whole, query))
+      and identical(state(decode(encode(extract(whole, range))), query), state(whole, query))
   }
 
-  if decode(file) returns whole { positions_are_unchanged(whole, range, query) }
+  if decode(file) returns whole { answers_are_unchanged(whole, range, query) }
 }
 
 proof fn links_are_unchanged(segments: [Segment], range: Span, at: Time) {
@@ -43,6 +45,6 @@ proof fn links_are_unchanged(segments: [Segment], range: Span, at: Time) {
 
   if segments.last() is some(last) {
     links_are_unchanged(segments[..segments.size - 1], range, at)
-    if last.span.has(at) { clipping_keeps_positions(last, range, at) }
+    if last.span.has(at) { clipping_keeps_states(last, range, at) }
   }
 }

@@ -5,6 +5,11 @@ fn position_bits(segments: [Segment], query: Query) -> [u64; 3]? {
   [offset.x.bits(), offset.y.bits(), offset.z.bits()]
 }
 
+fn state_bits(segments: [Segment], query: Query) -> List<[u64; 3]>? {
+  found = try state(segments, query)
+  [found.position, found.velocity].map(part => [part.x.bits(), part.y.bits(), part.z.bits()])
+}
+
 test "a saved extract has the same bits inside its range, and nothing outside" (
   sketches: [Sketch],
   a: Tick,
@@ -18,6 +23,8 @@ test "a saved extract has the same bits inside its range, and nothing outside" (
       query = Query { object: body("sail"), center: body(center.name), at: Time(tick) }
       expected = if range.has(query.at) { position_bits(whole, query) } else { none }
       expect position_bits(part, query) == expected
+      expect state_bits(part, query)
+        == if range.has(query.at) { state_bits(whole, query) } else { none }
     }
   }
 }

@@ -63,9 +63,12 @@ pub fn track_of(ticks: [Int], path: fn(Int) -> Vector) -> Track {
     else panic("the ticks rise")
 }
 
+pub fn segment_of(object: Str, center: Str, piece: Piece) -> Segment {
+  Segment.of(body(object), body(center), piece.span, [piece]) else panic("that's a segment")
+}
+
 pub fn still_segment(object: Str, center: Str, start: Int, end: Int, x: F64) -> Segment {
-  Segment.of(body(object), body(center), between(start, end), [still_piece(start, end, x)])
-    else panic("that's a segment")
+  segment_of(object, center, still_piece(start, end, x))
 }
 
 // There are few names and times, so that generated segments often chain, overlap and touch.

@@ -92,9 +92,11 @@ pub fn Segment.clipped(self, range: Span) -> Segment? {
   Segment { object: @object, center: @center, span, pieces }
 }
 
-pub proof fn clipping_keeps_positions(whole: Segment, range: Span, at: Time) {
+pub proof fn clipping_keeps_states(whole: Segment, range: Span, at: Time) {
   require whole.span.has(at) and range.has(at)
-  claim whole.clipped(range) is some(part) and identical(part.position(at), whole.position(at))
+  claim whole.clipped(range) is some(part)
+    and identical(part.position(at), whole.position(at))
+    and identical(part.velocity(at), whole.velocity(at))
 
   pieces_are_in_order(whole, whole.pieces.size)
 }
