@@ -3,7 +3,7 @@ import cli
 import io
 import system
 import ./bodies { Body, NewName }
-import ./chains { Query }
+import ./chains { Query, State }
 import ./extracts
 import ./fitting { Limits, Tolerance }
 import ./gaps
@@ -22,7 +22,9 @@ type Command =
   // list a file's segments, oldest first
   | list(file: cli.File)
   // print an object's position from a center
-  | position(file: cli.File, object: Body, center: Body, times: Times)
+  | position(Lookup)
+  // print an object's position and velocity from a center
+  | state(Lookup)
   // add files' segments to another file, in order, so that the last one wins
   | merge(files: Files, Merge)
   // copy a range of time to a new file
@@ -39,6 +41,8 @@ data Fit {
   into: cli.File,        // the file to add to, which is made if it's missing
 } where Body.named(object) != Body.named(center), "an object can't be its own center"
 
+data Lookup { file: cli.File, object: Body, center: Body, times: Times }
+
 data Merge {
   into: cli.File,  // the file to add to, which is made if it's missing
 }
@@ -52,6 +56,10 @@ data Extract {
 Command is cli.Cli
 Merge is cli.Cli
 Extract is cli.Cli { start as "--from TIME", end as "--to TIME" }
+
+Lookup is cli.Cli {
+  file as "FILE", object as "OBJECT", center as "CENTER", times as "TIMES"
+}
 
 Fit is cli.Cli {
   object as "--object NAME", center as "--center NAME", tolerance as "--tolerance KM"
@@ -201,6 +209,48 @@ fn print_positions(segments: [Segment], object: Body, center: Body, times: [Time
   io.write_stdout(reports.points_csv(points))
 }
 
+fn state_at(segments: [Segment], query: Query) -> State {
+  claim if chains.state(segments, query) is some(state) {
+    succeeds and identical(result, state)
+  } else {
+    fails
+  }
+
+  if chains.state(segments, query) is some(state) { return state }
+
+  // Where there's no position, this fails just as that command does.
+  _ = locate(segments, query)
+  reason = "it's too large for 64-bit numbers"
+  fail Failure.no_answer(
+    "no velocity of {query.object} from {query.center} at {query.at}: {reason}"
+  )
+}
+
+fn print_states(segments: [Segment], object: Body, center: Body, times: [Time]) {
+  // The table has a row for each time, in order, with the state at that time.
+  claim before io.write_stdout(text) {
+    last reports.states_csv returned rows and text == rows.bytes
+  }
+
+  claim before reports.states_csv(states) {
+    states.size == times.size and every i, state in states {
+      identical(chains.state(segments, Query { object, center, at: times[i] }), some(state))
+    }
+  }
+
+  claim if succeeds { io.write_stdout returned _ }
+
+  // The table is written whenever every time has a state, and it's all that's printed.
+  claim if times.all(at => chains.state(segments, Query { object, center, at }) is not none) {
+    io.write_stdout.calls.size == 1
+  }
+
+  claim never uses Stdout except [io.write_stdout]
+
+  states = times.map(at => state_at(segments, Query { object, center, at }))
+  io.write_stdout(reports.states_csv(states))
+}
+
 fn merge(files: [cli.File], options: Merge) {
   // Each file is read in turn, and all their segments are added in that order.
   claim before load(file) {
@@ -258,21 +308,28 @@ fn extract(file: cli.File, options: Extract) {
   io.save_new(options.out.path(), segment_file.encode(parts))
 }
 
+spec fn Lookup.asks_for(self, file: cli.File, object: Body, center: Body, times: [Time]) -> Bool {
+  file.path() == @file.path() and object == @object and center == @center and times == @times[..]
+}
+
 fn run(command: Command) {
-  // Positions come from the file that was named, for the bodies and times that were asked for.
+  // Answers come from the file that was named, for the bodies and times that were asked for.
   claim before print_positions(segments, object, center, times) {
-    command is :position(file, asked_object, asked_center, asked_times)
-      and object == asked_object
-      and center == asked_center
-      and times == asked_times[..]
+    command is :position(lookup)
       and last load(source) returned loaded
-      and source.path() == file.path()
+      and lookup.asks_for(source, object, center, times)
       and identical(segments, loaded[..])
   }
 
-  claim after load(_) returned _ {
-    command is not :position(_, _, _, _) or print_positions called
+  claim before print_states(segments, object, center, times) {
+    command is :state(lookup)
+      and last load(source) returned loaded
+      and lookup.asks_for(source, object, center, times)
+      and identical(segments, loaded[..])
   }
+
+  claim after load(_) returned _ { command is not :position(_) or print_positions called }
+  claim after load(_) returned _ { command is not :state(_) or print_states called }
 
   // The other commands get just what the command line gave, with a merge's files in its order.
   claim before fit(points, options) { identical(command, Command.fit(points, options)) }
@@ -284,7 +341,9 @@ fn run(command: Command) {
   match command {
     :fit(points, options) => fit(points, options)
     :list(file) => io.write_stdout(reports.listing(load(file)))
-    :position(file, object, center, times) => print_positions(load(file), object, center, times)
+    :position(lookup) =>
+      print_positions(load(lookup.file), lookup.object, lookup.center, lookup.times)
+    :state(lookup) => print_states(load(lookup.file), lookup.object, lookup.center, lookup.times)
     :merge(files, options) => merge(files, options)
     :extract(file, options) => extract(file, options)
   }

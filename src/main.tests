@@ -4,7 +4,7 @@ import server/scenarios {
   CommandResult, check_all_or_nothing, check_concurrent, read_file, read_file_bytes, run_command,
   write_file,
 }
-import ./samples { hidden_ranges, still_segment }
+import ./samples { hidden_ranges, moving_piece, segment_of, still_segment }
 
 const fit_plan = "fit plan.csv --object Sail --center Earth --tolerance 0.001 --into"
 const fit_update = "fit update.csv --object sail --center earth --tolerance 0.001 --into"
@@ -276,6 +276,7 @@ test "every command refuses a damaged file, and changes nothing" with scenarios 
     for command in [
       "list a",
       "position a sail earth 2027-03-04",
+      "state a sail earth 2027-03-04",
       "{fit_update} a",
       "merge b --into a",
       "merge a --into b",
@@ -403,10 +404,70 @@ test "a sum that overflows is refused, with its reason" with scenarios {
     no_position = "no position of sail from sun at 2027-03-04T00:00:00Z"
     prepare(["{fit_far} --object sail --center earth", "{fit_far} --object earth --center sun"])
     expect run_command(ask) == refusal(1, "{no_position}: it's too large for 64-bit numbers")
+    expect run_command("state a sail sun 2027-03-04") == run_command(ask)
 
     // This overrides the Earth's link, so the two offsets now cancel.
     prepare(["{fit_far} --object sun --center earth"])
     expect output_of(ask).ends_with(",0,0,0\n")
+  })
+}
+
+const minute = "2027-01-01T00:00"
+const next_minute = "2027-01-01T00:01"
+
+// The sail crosses the Earth in 64 seconds, but a correction holds it still from 32 to 48.
+fn prepare_crossing() {
+  write_file(
+    "plan.csv",
+    "time,x,y,z\n{minute}:00Z,-64,0,0\n{minute}:32Z,0,0,0\n{next_minute}:04Z,64,0,0\n",
+  )
+  write_file(
+    "earth.csv",
+    "time,x,y,z\n{minute}:00Z,0,1024,0\n{minute}:32Z,0,992,0\n{next_minute}:04Z,0,960,0\n",
+  )
+  write_file("update.csv", "time,x,y,z\n{minute}:32Z,0,0,8\n{minute}:48Z,0,0,8\n")
+  prepare(["{fit_plan} a", "{fit_earth} a", "{fit_update} a"])
+}
+
+test "a state has the velocities of the links that give its position" with scenarios {
+  with_tool(() => {
+    prepare_crossing()
+    expect output_of("state a sun sail {minute}:56Z {minute}:32Z").lines() == [
+      "time,x,y,z,vx,vy,vz",
+      "2027-01-01T00:00:56Z,-48,-968,0,-2,1,0",
+      "2027-01-01T00:00:32Z,0,-992,-8,0,1,0",
+    ]
+    expect output_of("state a comet comet 1999-01-01").ends_with("Z,0,0,0,0,0,0\n")
+  })
+}
+
+test "a state is refused just as its position is" with scenarios {
+  with_tool(() => {
+    prepare(["{fit_plan} a", "{fit_earth} a"])
+    for (question, exit_code) in [
+      ("a sail sun 2027-03-04 2027-03-08", 1),
+      ("a sail comet 2027-03-04", 1),
+      ("a sail sun 2027-03-32", 2),
+      ("a ' sail' sun 2027-03-04", 2),
+      ("b sail sun 2027-03-04", 2),
+    ] {
+      outcome = run_command("state {question}")
+      expect outcome.exit_code == exit_code and outcome.stdout == ""
+      expect outcome == run_command("position {question}")
+    }
+  })
+}
+
+test "a velocity that overflows is refused, though its position is given" with scenarios {
+  with_tool(() => {
+    write_file("a", segment_file.encode([
+      segment_of("sail", "earth", moving_piece(-1, 1, 1e308)),
+      segment_of("earth", "sun", moving_piece(-1, 1, 1e308)),
+    ]))
+    no_velocity = "no velocity of sail from sun at 1970-01-01T00:00:00Z"
+    expect run_command("state a sail sun 1970-01-01")
+      == refusal(1, "{no_velocity}: it's too large for 64-bit numbers")
+    expect output_of("position a sail sun 1970-01-01").ends_with("Z,0,0,0\n")
   })
 }
 

@@ -1,6 +1,7 @@
 // What the commands print.
 import printf
 import unicode
+import ./chains { State }
 import ./estimates { estimate }
 import ./pieces { distance }
 import ./segments { Segment }
@@ -66,6 +67,16 @@ pub fn points_csv(points: [Point]) -> Text {
   var text = "time,x,y,z\n"
   for point in points {
     text.add("{point.time},{point.position.x},{point.position.y},{point.position.z}\n")
+  }
+
+  text
+}
+
+pub fn states_csv(states: [State]) -> Text {
+  var text = "time,x,y,z,vx,vy,vz\n"
+  for state in states {
+    text.add("{state.time},{state.position.x},{state.position.y},{state.position.z}")
+    text.add(",{state.velocity.x},{state.velocity.y},{state.velocity.z}\n")
   }
 
   text
