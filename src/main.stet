@@ -9,6 +9,7 @@ import ./fitting { Limits, Tolerance }
 import ./gaps
 import ./least_squares { Degree }
 import ./pieces { Vector }
+import ./ranges { Range }
 import ./reports
 import ./segment_file { Unreadable }
 import ./segments { Segment }
@@ -30,7 +31,6 @@ type Command =
   // copy a range of time to a new file
   | extract(file: cli.File, Extract)
 
-type Times = List<Time> where it.size > 0
 type Files = List<cli.File> where it.size > 0
 
 data Fit {
@@ -41,7 +41,36 @@ data Fit {
   into: cli.File,        // the file to add to, which is made if it's missing
 } where Body.named(object) != Body.named(center), "an object can't be its own center"
 
-data Lookup { file: cli.File, object: Body, center: Body, times: Times }
+data Lookup {
+  file: cli.File,
+  object: Body,
+  center: Body,
+  listed: List<Time>,
+  start: Time?,        // in place of TIMES, the time of a range's first row
+  end: Time?,          // the time of its last row; a date means the midnight that begins it
+  step: ranges.Step?,  // the time between its rows, such as 60 or 0.25
+}
+  where (start is none) == (step is none) and (end is none) == (step is none),
+    "--from, --to and --step are needed together",
+    listed.is_empty() != (step is none), "give either TIMES, or else --from, --to and --step",
+    (start, end) is not (some(first), some(last)) or first <= last, "--from is after --to",
+    (range_of(start, end, step)?.row_count() else 0) <= 2_000_000,
+    "a range can't have over 2,000,000 rows"
+
+fn range_of(start: Time?, end: Time?, step: ranges.Step?) -> Range? {
+  Range { span: Span { start: try start, end: try end }, step: try step }
+}
+
+// From here on, a range is the same as a list of its times.
+fn Lookup.times(self) -> List<Time> {
+  claim if (@start, @end, @step) is (some(start), some(end), some(step)) {
+    result == Range { span: Span { start, end }, step }.times()
+  } else {
+    result == @listed
+  }
+
+  if range_of(@start, @end, @step) is some(range) { range.times() } else { @listed }
+}
 
 data Merge {
   into: cli.File,  // the file to add to, which is made if it's missing
@@ -58,7 +87,13 @@ Merge is cli.Cli
 Extract is cli.Cli { start as "--from TIME", end as "--to TIME" }
 
 Lookup is cli.Cli {
-  file as "FILE", object as "OBJECT", center as "CENTER", times as "TIMES"
+  file as "FILE",
+  object as "OBJECT",
+  center as "CENTER",
+  listed as "TIMES",
+  start as "--from TIME",
+  end as "--to TIME",
+  step as "--step SECONDS"
 }
 
 Fit is cli.Cli {
@@ -309,7 +344,7 @@ fn extract(file: cli.File, options: Extract) {
 }
 
 spec fn Lookup.asks_for(self, file: cli.File, object: Body, center: Body, times: [Time]) -> Bool {
-  file.path() == @file.path() and object == @object and center == @center and times == @times[..]
+  file.path() == @file.path() and object == @object and center == @center and times == @times()[..]
 }
 
 fn run(command: Command) {
@@ -342,8 +377,8 @@ fn run(command: Command) {
     :fit(points, options) => fit(points, options)
     :list(file) => io.write_stdout(reports.listing(load(file)))
     :position(lookup) =>
-      print_positions(load(lookup.file), lookup.object, lookup.center, lookup.times)
-    :state(lookup) => print_states(load(lookup.file), lookup.object, lookup.center, lookup.times)
+      print_positions(load(lookup.file), lookup.object, lookup.center, lookup.times())
+    :state(lookup) => print_states(load(lookup.file), lookup.object, lookup.center, lookup.times())
     :merge(files, options) => merge(files, options)
     :extract(file, options) => extract(file, options)
   }

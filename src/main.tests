@@ -471,6 +471,95 @@ test "a velocity that overflows is refused, though its position is given" with s
   })
 }
 
+test "a range has a row at each step, and one at its end" with scenarios {
+  with_tool(() => {
+    prepare_crossing()
+    expect output_of("state a sail sun --from 2027-01-01 --to {next_minute}:04Z --step 24").lines()
+      == [
+        "time,x,y,z,vx,vy,vz",
+        "2027-01-01T00:00:00Z,-64,1024,0,2,-1,0",
+        "2027-01-01T00:00:24Z,-16,1000,0,2,-1,0",
+        "2027-01-01T00:00:48Z,0,976,8,0,-1,0",
+        "2027-01-01T00:01:04Z,64,960,0,2,-1,0",
+      ]
+    expect output_of("position a earth sail --from {minute}:31.5Z --to {minute}:32Z --step 0.25")
+        .lines()
+      == [
+        "time,x,y,z",
+        "2027-01-01T00:00:31.5Z,1,0,0",
+        "2027-01-01T00:00:31.75Z,0.5,0,0",
+        "2027-01-01T00:00:32Z,0,0,-8",
+      ]
+  })
+}
+
+test "a range prints what its times do, even if they're refused" with scenarios {
+  with_tool(() => {
+    prepare_crossing()
+    ask = "{each("position", "state")} a sail earth"
+    expect output_of("{ask} --from {minute}:32Z --to {minute}:32Z --step 1")
+      == output_of("{ask} {minute}:32Z")
+
+    tenths = List.filled_by(591, i => "{minute}:{(i / 10).zero_pad(2)}.{i % 10}Z")
+    expect output_of("{ask} --from 2027-01-01 --to {minute}:59Z --step 0.1")
+      == output_of("{ask} {tenths.join(" ")}")
+
+    late = "{next_minute}:04.000001Z"
+    outcome = run_command("{ask} --from 2027-01-01 --to {late} --step 32")
+    expect outcome.exit_code == 1
+      and outcome.stdout == ""
+      and outcome.stderr.contains("missing link")
+    expect outcome == run_command("{ask} 2027-01-01 {minute}:32Z {next_minute}:04Z {late}")
+  })
+}
+
+test "a range may step over a hole in the coverage" with scenarios {
+  with_tool(() => {
+    write_file("a", segment_file.encode([
+      still_segment("sail", "earth", 0, 1, 5.0),
+      still_segment("sail", "earth", 2_000_000, 2_000_001, 6.0),
+    ]))
+    ask = "{each("position", "state")} a sail earth --from 1970-01-01 --to 1970-01-01T00:00:02Z"
+    expect output_of("{ask} --step 2").lines().size == 3
+    expect run_command("{ask} --step 1").exit_code == 1
+  })
+}
+
+test "a bad range is refused, with its reason" with scenarios {
+  with_tool(() => {
+    prepare(["{fit_plan} a"])
+    ask = "{each("position", "state")} a sail earth"
+    (start, end) = ("--from 2027-01-01", "--to {minute}:02Z")
+    together = "--from, --to and --step are needed together"
+    either = "give either TIMES, or else --from, --to and --step"
+    bad_step = "--step must be seconds above 0, such as 60 or 0.25, in whole microseconds"
+    mistakes: List<(Text, Text)> = [
+      ("", either),
+      ("2027-03-02 {start} {end} --step 1", either),
+      ("{start} {end}", together),
+      ("{start} --step 1", together),
+      ("{end} --step 1", together),
+      ("2027-03-02 {start}", together),
+      ("2027-03-02 {end}", together),
+      ("2027-03-02 --step 1", together),
+      ("--from 2027-01-02 {end} --step 1", "--from is after --to"),
+      ("{start} {end} --step -1", bad_step),
+      ("{start} {end} --step 1.0000005", bad_step),
+      ("{start} {end} --step 0.000001", "a range can't have over 2,000,000 rows"),
+      (
+        "--from 0000-01-01 --to 9999-12-31 --step 0.000001",
+        "a range can't have over 2,000,000 rows",
+      ),
+    ]
+    for (options, reason) in mistakes {
+      expect run_command("{ask} {options}") == refusal(2, "{reason} (see --help)")
+    }
+
+    // Exactly 2,000,000 rows get as far as the missing link.
+    expect run_command("{ask} {start} --to {minute}:01.999999Z --step 0.000001").exit_code == 1
+  })
+}
+
 type File = a | b
 type Day = Int where 1 <= it <= 5
 
