@@ -26,3 +26,16 @@ test "printed positions read back exactly, as a table" (x: F64, y: F64, z: F64, 
   // This ignores only the sign of a zero. That isn't printed, and no sum of links is -0.
   expect tracks.parse(points_csv(points)).points == points
 }
+
+test "printed states read back exactly, as a table" (x: F64, y: F64, z: F64, span: Span) {
+  (drawn, extremes) = (vec3(x, y, z), vec3(-0.0, 5e-324, F64.max_value()))
+  if not drawn.is_finite() or span.start == span.end { return }
+
+  text = states_csv([
+    State { time: span.start, position: drawn, velocity: extremes },
+    State { time: span.end, position: extremes, velocity: drawn },
+  ])
+  track = tracks.parse(text, with_velocities: true)
+  expect track.points.map(point => point.position) == [drawn, extremes]
+  expect track.velocities == [extremes, drawn] and track.span_between(0, 1) == span
+}

@@ -1,4 +1,4 @@
-// A track is a table of positions, as the user supplies it.
+// A track is a table of positions, and perhaps velocities, as the user supplies it.
 import csv
 import vectors { vec3 }
 import ./pieces { Vector }
@@ -6,21 +6,27 @@ import ./times { Span, Time }
 
 pub data Point { time: Time, position: Vector }
 
-pub type Track { pub readonly points: List<Point> }
+// There's a velocity for every point, or else for none.
+pub type Track { pub readonly points: List<Point>, pub readonly velocities: List<Vector> }
   claim @points.size >= 2
   claim every point in @points { point.position.is_finite() }
   claim every i in 0..@points.size {
     every j in 0..i { @points[j].time < @points[i].time }
   }
+  claim @velocities.is_empty() or @velocities.size == @points.size
+  claim every velocity in @velocities { velocity.is_finite() }
 
 // Returns none unless there are at least two finite points, each later than the one before.
-pub fn Track.of(take points: List<Point>) -> Track? {
+pub fn Track.of(take points: List<Point>, take velocities: List<Vector> = []) -> Track? {
+  require velocities.is_empty() or velocities.size == points.size
+
   if points.size < 2 or not points.all(point => point.position.is_finite()) { return none }
+  if not velocities.all(velocity => velocity.is_finite()) { return none }
   for i in 1..points.size {
     if points[i].time <= points[i - 1].time { return none }
   }
 
-  Track { points }
+  Track { points, velocities }
 }
 
 pub fn Track.span_between(self, first: Int, last: Int) -> Span {
@@ -29,30 +35,51 @@ pub fn Track.span_between(self, first: Int, last: Int) -> Span {
   Span { start: @points[first].time, end: @points[last].time }
 }
 
-spec fn is_within(position: Vector, bound: F64) -> Bool {
-  position.x.abs() <= bound and position.y.abs() <= bound and position.z.abs() <= bound
+spec fn is_within(vector: Vector, bound: F64) -> Bool {
+  vector.x.abs() <= bound and vector.y.abs() <= bound and vector.z.abs() <= bound
 }
 
-// The largest absolute value of any x, y or z.
-pub fn Track.largest_coordinate(self) -> F64 {
-  claim every point in @points { is_within(point.position, result) }
-  claim any point in @points {
-    point.position.x.abs() == result
-      or point.position.y.abs() == result
-      or point.position.z.abs() == result
-  }
+spec fn reaches(vector: Vector, bound: F64) -> Bool {
+  vector.x.abs() == bound or vector.y.abs() == bound or vector.z.abs() == bound
+}
 
-  var largest = @points[0].position.max_abs_component()
-  for i, point in @points {
-    invariant largest >= 0.0 and every seen in @points[..i] { is_within(seen.position, largest) }
+fn largest_component(values: [Vector]) -> F64 {
+  proved require values.size > 0 and every value in values { value.is_finite() }
+  claim every value in values { is_within(value, result) }
+  claim any value in values { reaches(value, result) }
 
-    largest = max(largest, point.position.max_abs_component())
+  var largest = values[0].max_abs_component()
+  for i, value in values {
+    invariant largest >= 0.0 and every seen in values[..i] { is_within(seen, largest) }
+
+    largest = max(largest, value.max_abs_component())
   }
 
   largest
 }
 
-pub type BadTable = too_few_points | out_of_order(line: Int) | not_finite(line: Int)
+// The largest absolute value of any x, y or z.
+pub fn Track.largest_coordinate(self) -> F64 {
+  claim every point in @points { is_within(point.position, result) }
+  claim any point in @points { reaches(point.position, result) }
+
+  largest_component(@points.map(point => point.position))
+}
+
+// The largest absolute value of any vx, vy or vz.
+pub fn Track.largest_rate(self) -> F64 {
+  require not @velocities.is_empty()
+  claim every velocity in @velocities { is_within(velocity, result) }
+  claim any velocity in @velocities { reaches(velocity, result) }
+
+  largest_component(@velocities)
+}
+
+pub type BadTable =
+  | too_few_points
+  | out_of_order(line: Int)
+  | not_finite(line: Int)
+  | velocity_not_finite(line: Int)
 
 pub BadTable is Shown {
   fn text(self) -> Text {
@@ -60,17 +87,23 @@ pub BadTable is Shown {
       :too_few_points => "a path needs at least two points"
       :out_of_order(line) => "line {line}: the time has to be later than the one before"
       :not_finite(line) => "line {line}: x, y and z have to be finite"
+      :velocity_not_finite(line) => "line {line}: vx, vy and vz have to be finite"
     }
   }
 }
 
 data Row { time: Time, x: F64, y: F64, z: F64 }
 
-Row is csv.Csv
+// This repeats a Row's columns, so that a message about a missing one doesn't call them unknown.
+data StateRow { time: Time, x: F64, y: F64, z: F64, vx: F64, vy: F64, vz: F64 }
 
-// Reads CSV with the columns time, x, y and z, in any order. Other columns are ignored.
-pub fn parse(text: Str) -> Track {
-  var reader = csv.named_reader(text, ','), points = List<Point>()
+Row is csv.Csv
+StateRow is csv.Csv
+
+// Reads CSV with the columns time, x, y and z, in any order, and vx, vy and vz if they're asked
+// for. Other columns are ignored.
+pub fn parse(text: Str, with_velocities: Bool = false) -> Track {
+  var reader = csv.named_reader(text, ','), points = List<Point>(), velocities = List<Vector>()
   reader.rename_columns(name => name.trim().lower_ascii())
   while reader.next() {
     row = reader.decode<Row>(csv.RecordOptions { trim_cells: true })
@@ -81,7 +114,13 @@ pub fn parse(text: Str) -> Track {
     }
 
     points.push(Point { time: row.time, position })
+    if with_velocities {
+      cells = reader.decode<StateRow>(csv.RecordOptions { trim_cells: true })
+      velocity = vec3(cells.vx, cells.vy, cells.vz)
+      if not velocity.is_finite() { fail BadTable.velocity_not_finite(reader.line) }
+      velocities.push(velocity)
+    }
   }
 
-  Track.of(points) else fail BadTable.too_few_points
+  Track.of(points, velocities) else fail BadTable.too_few_points
 }

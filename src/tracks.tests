@@ -1,7 +1,7 @@
 const first_lines = "time,x,y,z\n1970-01-02,1,2,3\n"
 
-fn complaint(text: Str) -> Text {
-  _ = parse(text) catch e { return "{e}" }
+fn complaint(text: Str, with_velocities: Bool = false) -> Text {
+  _ = parse(text, with_velocities) catch e { return "{e}" }
   "accepted"
 }
 
@@ -30,4 +30,31 @@ test "a bad cell is reported with its place" {
     == "y: must be a number, on line 3"
   expect complaint("{first_lines}soon,1,2,3").starts_with("time: must be a date or a time")
   expect complaint("time,x,y\n1970-01-03,1,2") == "z: there's no column with this name, on line 2"
+}
+
+const first_states = "VZ, time, x, y, z, vx, vy\n-9, 1970-01-02, 10, 20, 30, 4, 5\n"
+
+test "velocities are only read when they're asked for" {
+  text = "{first_states}8,1970-01-03,1,2,3,6,7"
+  track = parse(text, with_velocities: true)
+  expect track.velocities == [vec3(4.0, 5.0, -9.0), vec3(6.0, 7.0, 8.0)]
+  expect track.largest_rate() == 9.0
+  expect parse(text).points == track.points and parse(text).velocities.is_empty()
+}
+
+test "a bad velocity only matters when it's asked for" {
+  (cell, reason) = each(
+    ("NaN", "line 3: vx, vy and vz have to be finite"),
+    ("-inf", "line 3: vx, vy and vz have to be finite"),
+    ("n/a", "vy: must be a number, on line 3"),
+    ("", "vy: is empty, but must be a number, on line 3"),
+  )
+  text = "{first_states}8,1970-01-03,1,2,3,6,{cell}"
+  expect complaint(text, with_velocities: true) == reason
+  expect complaint(text) == "accepted"
+}
+
+test "velocities that are asked for need their columns" {
+  expect complaint(first_lines, with_velocities: true)
+    == "vx: there's no column with this name, on line 2"
 }
