@@ -2,7 +2,7 @@
 import math { pi }
 import ./bodies { Body }
 import ./estimates { Estimate, estimate }
-import ./least_squares { Degree, Target, shortest_series }
+import ./least_squares { Degree, Target, VelocityTarget, shortest_series }
 import ./pieces { Piece, distance }
 import ./segments { Segment }
 import ./times { Span, Time }
@@ -11,15 +11,31 @@ import ./tracks { Track }
 // In kilometers.
 pub type Tolerance = F64 where it > 0.0 and it.is_finite(), "has to be a distance above 0"
 
-pub data Limits { tolerance: Tolerance, max_degree: Degree }
+// In kilometers per second.
+pub type VelocityTolerance = F64 where it > 0.0 and it.is_finite(), "has to be a speed above 0"
+
+// Without a velocity tolerance, a track's velocities play no part.
+pub data Limits {
+  tolerance: Tolerance,
+  max_degree: Degree,
+  velocity_tolerance: VelocityTolerance? = none,
+}
+
+// This moves the decimal point, since a division can round above the tolerance that a user types
+// for the same number, as 1124.9 / 1e15 does for 1.1249e-12.
+fn over_power_of_ten(number: F64, power: Int) -> F64 {
+  (digits, exponent) = number.decimal_digits() else panic("a track is finite")
+  F64.from_decimal(digits, exponent - power)
+}
 
 // The track's largest coordinate over 10^15. Below that, rounding alone makes good pieces miss
 // their points, and the short ones that happen to hit them can be far off in between.
-pub fn smallest_tolerance(track: Track) -> F64 {
-  // This moves the decimal point, since a division can round above the tolerance that a user types
-  // for the same number, as 1124.9 / 1e15 does for 1.1249e-12.
-  (digits, exponent) = track.largest_coordinate().decimal_digits() else panic("a track is finite")
-  F64.from_decimal(digits, exponent - 15)
+pub fn smallest_tolerance(track: Track) -> F64 { over_power_of_ten(track.largest_coordinate(), 15) }
+
+pub fn smallest_velocity_tolerance(track: Track) -> F64 {
+  require not track.velocities.is_empty()
+
+  over_power_of_ten(track.largest_rate(), 12)
 }
 
 pub data BelowLimit { smallest: F64 }
@@ -31,12 +47,21 @@ pub BelowLimit is Shown {
   }
 }
 
+pub data VelocityBelowLimit { smallest: F64 }
+
+pub VelocityBelowLimit is Shown {
+  fn text(self) -> Text {
+    "the velocity tolerance is too fine: the smallest that this table allows is {@smallest} km/s"
+  }
+}
+
 // Even a piece for just two points missed them, by rounding alone.
-pub data TooPrecise { span: Span }
+pub data TooPrecise { span: Span, has_velocities: Bool }
 
 pub TooPrecise is Shown {
   fn text(self) -> Text {
-    "the tolerance is finer than 64-bit numbers can hold from {@span.start} to {@span.end}"
+    other = if @has_velocities { " or the velocity tolerance" } else { "" }
+    "the tolerance{other} is finer than 64-bit numbers can hold from {@span.start} to {@span.end}"
   }
 }
 
@@ -46,6 +71,27 @@ spec fn fits(piece: Piece, track: Track, tolerance: F64) -> Bool {
       distance(piece.position(point.time), point.position) <= tolerance
     }
   }
+}
+
+spec fn fits_velocities(
+  piece: Piece,
+  track: Track,
+  velocity_tolerance: VelocityTolerance?,
+) -> Bool {
+  every i, velocity in track.velocities {
+    if velocity_tolerance is some(allowed) and piece.span.has(track.points[i].time) {
+      distance(piece.velocity(track.points[i].time), velocity) <= allowed
+    }
+  }
+}
+
+fn velocity_targets(track: Track, first: Int, last: Int, limits: Limits) -> List<VelocityTarget> {
+  allowance = limits.velocity_tolerance else return []
+  List.filled_by(last - first + 1, i => VelocityTarget {
+    time: track.points[first + i].time,
+    velocity: track.velocities[first + i],
+    allowance,
+  })
 }
 
 // Estimates at the span's Chebyshev nodes. A series that's near these can't swing between them.
@@ -63,11 +109,13 @@ fn guides(track: Track, span: Span, max_degree: Degree) -> List<Estimate> {
 fn fit_piece(track: Track, first: Int, last: Int, limits: Limits) -> Piece? {
   require 0 <= first < last < track.points.size
   claim if result is some(piece) { fits(piece, track, limits.tolerance) }
+  claim if result is some(piece) { fits_velocities(piece, track, limits.velocity_tolerance) }
 
   targets = track.points[first..=last].map(point => {
     Target { time: point.time, position: point.position, allowance: limits.tolerance }
   })
 
+  velocities = velocity_targets(track, first, last, limits)
   span = track.span_between(first, last)
   estimates = guides(track, span, limits.max_degree)
   var slack: F64 = limits.tolerance
@@ -76,9 +124,8 @@ fn fit_piece(track: Track, first: Int, last: Int, limits: Limits) -> Piece? {
       Target { time: guide.time, position: guide.position, allowance: slack + guide.uncertainty }
     })
 
-    if shortest_series(span, copy targets + in_between, limits.max_degree) is some(piece) {
-      return piece
-    }
+    found = shortest_series(span, copy targets + in_between, limits.max_degree, velocities)
+    if found is some(piece) { return piece }
 
     if last - first > 1 { break }
 
@@ -92,7 +139,10 @@ fn fit_piece(track: Track, first: Int, last: Int, limits: Limits) -> Piece? {
 // Neighboring pieces share the point where they meet, so they leave no time uncovered.
 fn fit_pieces(track: Track, limits: Limits) -> List<Piece> {
   claim if succeeds {
-    every piece in result { fits(piece, track, limits.tolerance) }
+    every piece in result {
+      fits(piece, track, limits.tolerance)
+        and fits_velocities(piece, track, limits.velocity_tolerance)
+    }
   }
 
   var pieces = List<Piece>(), first = 0
@@ -104,7 +154,10 @@ fn fit_pieces(track: Track, limits: Limits) -> List<Piece> {
     } else if last - first > 1 {
       pending_ends.extend([last, (first + last) / 2])
     } else {
-      fail TooPrecise { span: track.span_between(first, last) }
+      fail TooPrecise {
+        span: track.span_between(first, last),
+        has_velocities: limits.velocity_tolerance is not none,
+      }
     }
   }
 
@@ -122,15 +175,40 @@ pub spec fn is_fit(segment: Segment, track: Track, tolerance: F64) -> Bool {
     }
 }
 
+// Every point has a velocity, which comes back within the tolerance.
+pub spec fn is_velocity_fit(segment: Segment, track: Track, tolerance: F64) -> Bool {
+  track.velocities.size == track.points.size and every i, point in track.points {
+    segment.span.has(point.time)
+      and distance(segment.velocity(point.time), track.velocities[i]) <= tolerance
+  }
+}
+
 pub fn fit(object: Body, center: Body, track: Track, limits: Limits) -> Segment {
   require object != center
+  require limits.velocity_tolerance is none or not track.velocities.is_empty()
   claim if succeeds { result.object == object and result.center == center }
   claim if succeeds { is_fit(result, track, limits.tolerance) }
   claim if succeeds { limits.tolerance >= smallest_tolerance(track) }
   claim if limits.tolerance >= smallest_tolerance(track) { never fails BelowLimit }
 
+  spec is_velocity_allowed = if limits.velocity_tolerance is some(given) {
+    given >= smallest_velocity_tolerance(track)
+  } else {
+    true
+  }
+
+  claim if succeeds { is_velocity_allowed }
+  claim if is_velocity_allowed { never fails VelocityBelowLimit }
+  claim if succeeds and limits.velocity_tolerance is some(given) {
+    is_velocity_fit(result, track, given)
+  }
+
   smallest = smallest_tolerance(track)
   if not (limits.tolerance >= smallest) { fail BelowLimit { smallest } }
+  if limits.velocity_tolerance is some(given) {
+    limit = smallest_velocity_tolerance(track)
+    if not (given >= limit) { fail VelocityBelowLimit { smallest: limit } }
+  }
 
   span = track.span_between(0, track.points.size - 1)
   Segment.of(object, center, span, fit_pieces(track, limits))

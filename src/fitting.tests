@@ -106,3 +106,54 @@ test "a degree that's too low for the tolerance still bends with the path" {
     expect (segment.position(Time(tick)) - orbit(tick)).length() < 0.02
   }
 }
+
+fn fit_states(
+  track: Track,
+  velocity_tolerance: VelocityTolerance,
+  max_degree: Degree = 12,
+) -> Segment {
+  fit(body("sail"), body("earth"), track, Limits {
+    tolerance: 0.001,
+    max_degree,
+    velocity_tolerance,
+  })
+}
+
+type CubicOrMore = Int where 3 <= it <= 32
+
+test "any velocities can be fitted too, however little they suit their points" (
+  steps: [(Step, i8, i8, i8)],
+  max_degree: CubicOrMore,
+) {
+  var points = List<Point>(), velocities = List<Vector>(), tick = 0
+  for (step, vx, vy, vz) in steps + [(Step { wait: 0, x: 1, y: 2, z: 3 }, i8(4), i8(5), i8(6)); 2] {
+    tick += Int(step.wait) + 1
+    points.push(Point { time: Time(tick), position: vec3(F64(step.x), F64(step.y), F64(step.z)) })
+    velocities.push(vec3(F64(vx), F64(vy), F64(vz)))
+  }
+
+  segment = fit_states(try Track.of(points, velocities), 0.001, max_degree)
+  for i, point in points {
+    expect (segment.position(point.time) - point.position).length() <= 0.001
+    expect (segment.velocity(point.time) - velocities[i]).length() <= 0.001
+  }
+
+  expect segment.pieces.all(piece => piece.coefficients.size <= max_degree + 1)
+}
+
+test "a velocity's error is its length, and not its largest part" {
+  still = track_of([0, 10], _ => vec3(0.0, 0.0, 0.0))
+  drift = vec3(0.9, 0.9, 0.9)
+  segment = fit_states(try Track.of(still.points, [drift, drift]), 1.0)
+  expect (segment.velocity(Time(0)) - drift).length() <= 1.0
+}
+
+test "a velocity tolerance that's too fine is refused" {
+  points = track_of([0, 7], orbit).points
+  moving = try Track.of(points, [vec3(1.0, 2.0, 3.0), vec3(0.0, -30.0, 29.0)])
+  expect fit_states(moving, 2.9e-11) fails VelocityBelowLimit { .. }
+
+  // This is above the limit, but a leap's rounding swamps the crawl at its ends.
+  crawling = try Track.of(points, List.filled(2, vec3(0.0, 0.0, 1e-40)))
+  expect fit_states(crawling, 1e-50) fails TooPrecise { has_velocities: true, .. }
+}

@@ -1,6 +1,6 @@
 // Finds a Chebyshev series that passes near some targets, by weighted least squares.
 import vectors { Vec3 }
-import ./pieces { Piece, Vector, distance, scaled_time }
+import ./pieces { Piece, Vector, distance, scaled_time, time_scale }
 import ./times { Span, Time }
 
 // Longer series gain little, and cost more to fit and to evaluate.
@@ -8,6 +8,9 @@ pub type Degree = Int where 1 <= it <= 32
 
 // The series has to pass within `allowance` of `position`.
 pub data Target { time: Time, position: Vector, allowance: F64 }
+
+// Its velocity has to be within `allowance` of `velocity`.
+pub data VelocityTarget { time: Time, velocity: Vector, allowance: F64 }
 
 // The QR factorization of the equations so far: `triangle * coefficients = right_side`. Its first
 // rows and columns are those of a shorter series, so one factorization serves for every degree.
@@ -63,16 +66,42 @@ fn fill_row(edit row: [F64], x: F64, weight: F64) {
   for degree in 2..row.size { row[degree] = 2.0 * x * row[degree - 1] - row[degree - 2] }
 }
 
+// Sets `row[k]` to `weight` times that polynomial's derivative, which is k U[k - 1].
+fn fill_slope_row(edit row: [F64], x: F64, weight: F64) {
+  row[0] = 0.0
+  row[1] = weight
+  for degree in 2..row.size { row[degree] = 2.0 * x * row[degree - 1] - row[degree - 2] }
+  for degree in 2..row.size { row[degree] *= F64(degree) }
+}
+
 pub fn meets(piece: Piece, target: Target) -> Bool {
   piece.span.has(target.time)
     and distance(piece.position(target.time), target.position) <= target.allowance
 }
 
+pub fn meets_velocity(piece: Piece, target: VelocityTarget) -> Bool {
+  piece.span.has(target.time)
+    and distance(piece.velocity(target.time), target.velocity) <= target.allowance
+}
+
+// The two tolerances may be any distance apart, but weights are squared, and mustn't overflow or
+// vanish. Long before this ratio, the lighter targets have stopped moving the heavier ones.
+const max_weight = 1e30
+
 // Returns the fit of the lowest degree that meets every target, or none if no degree does.
-pub fn shortest_series(span: Span, targets: [Target], max_degree: Degree) -> Piece? {
+pub fn shortest_series(
+  span: Span,
+  targets: [Target],
+  max_degree: Degree,
+  velocity_targets: [VelocityTarget] = [],
+) -> Piece? {
   require span.start < span.end and targets.size > 0
   claim if result is some(piece) {
     piece.span == span and every target in targets { meets(piece, target) }
+  }
+
+  claim if result is some(piece) {
+    every target in velocity_targets { meets_velocity(piece, target) }
   }
 
   // Working from the first target keeps the numbers small, and so their rounding.
@@ -84,13 +113,23 @@ pub fn shortest_series(span: Span, targets: [Target], max_degree: Degree) -> Pie
     equations.add(edit row, (target.position - origin.position) * weight)
   }
 
+  for target in velocity_targets {
+    ratio = origin.allowance / (target.allowance * time_scale(span))
+    weight = ratio.clamp(1.0 / max_weight, max_weight)
+    fill_slope_row(edit row, scaled_time(span, target.time), weight)
+    equations.add(edit row, target.velocity * (time_scale(span) * weight))
+  }
+
   for degree in 0..=max_degree {
     var coefficients = equations.solve(degree + 1)
     coefficients[0] += origin.position
     if not coefficients.all(coefficient => coefficient.is_finite()) { continue }
 
     piece = Piece { span, coefficients }
-    if targets.all(target => meets(piece, target)) { return piece }
+    if targets.all(target => meets(piece, target))
+        and velocity_targets.all(target => meets_velocity(piece, target)) {
+      return piece
+    }
   }
 
   none

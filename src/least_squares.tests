@@ -36,3 +36,21 @@ test "a loose target doesn't pull the series off the strict ones" {
   targets[1].allowance = 10.0
   expect (try shortest_series(between(0, 2), targets, 2)).coefficients.size == 2
 }
+
+test "two points and their velocities are met, however far apart the allowances are" {
+  (allowance, velocity_allowance) = each((1e-12, 1e-12), (1e-12, 1e300), (1e300, 1e-12))
+  (start, end) = (Time(0), Time(4_000_000))
+  targets = [
+    Target { time: start, position: Vec3.zero(), allowance },
+    Target { time: end, position: vec3(64.0, 0.0, 0.0), allowance },
+  ]
+  velocity_targets = [
+    VelocityTarget { time: start, velocity: Vec3.zero(), allowance: velocity_allowance },
+    VelocityTarget { time: end, velocity: vec3(48.0, 0.0, 0.0), allowance: velocity_allowance },
+  ]
+
+  found = try shortest_series(Span { start, end }, targets, 3, velocity_targets)
+  if allowance == velocity_allowance {
+    expect distance(found.position(Time(3_000_000)), vec3(27.0, 0.0, 0.0)) < 1e-12
+  }
+}
