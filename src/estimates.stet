@@ -1,7 +1,7 @@
 // Estimates where the object is between the points of its track. A fit that only had to meet the
 // points could swing far off between them, wherever they're sparse, bunched or turn sharply.
 import ./pieces { Vector, distance }
-import ./times { Time }
+import ./times { Time, seconds_between }
 import ./tracks { Point, Track }
 
 // The highest degree of the polynomials that an estimate tries.
@@ -16,21 +16,36 @@ pub data Estimate { time: Time, position: Vector, uncertainty: F64 }
 
 fn elapsed(since: Time, until: Time) -> F64 { F64(Int(until) - Int(since)) }
 
+// The degree that it takes to use all that's known at the two points around an estimate.
+fn least_degree(velocities: [Vector]) -> Int {
+  if velocities.is_empty() { 1 } else { 3 }
+}
+
 // Returns the values at `at` of the polynomials through ever more points in a row, by Neville's
 // algorithm. It takes `points[before]`, then the next, and then grows to whichever side is smooth.
-fn successive_guesses(points: [Point], before: Int, at: Time) -> List<Vector> {
+// If there are velocities, each point comes twice, and its second copy brings in its velocity.
+fn successive_guesses(
+  points: [Point],
+  velocities: [Vector],
+  before: Int,
+  at: Time,
+) -> List<Vector> {
   // `values[i]` comes from the polynomial through the points from i to i + degree.
   var values = points.map(point => point.position), first = before
   var guesses: List<Vector> = [values[first]]
   for degree in 1..=min(max_degree, points.size - 1) {
     for i in 0..points.size - degree {
-      share = elapsed(points[i].time, at) / elapsed(points[i].time, points[i + degree].time)
-      values[i] += (values[i + 1] - values[i]) * share
+      if points[i].time == points[i + degree].time {
+        values[i] += velocities[i / 2] * seconds_between(points[i].time, at)
+      } else {
+        share = elapsed(points[i].time, at) / elapsed(points[i].time, points[i + degree].time)
+        values[i] += (values[i + 1] - values[i]) * share
+      }
     }
 
     if first + degree == points.size {
       first -= 1
-    } else if first > 0 and degree > 1 {
+    } else if first > 0 and degree > least_degree(velocities) {
       is_earlier_nearer =
         elapsed(points[first - 1].time, at) < elapsed(at, points[first + degree].time)
       bias = if is_earlier_nearer { roughness_ratio } else { 1.0 / roughness_ratio }
@@ -46,18 +61,40 @@ fn successive_guesses(points: [Point], before: Int, at: Time) -> List<Vector> {
 
 // The guesses settle as points are added, until noise or a turn unsettles them. This returns the
 // one that's closest to those before and after it.
-pub fn estimate(track: Track, at: Time) -> Estimate {
-  require track.points[0].time <= at < track.points[track.points.size - 1].time
-
-  before = track.points.partition_point(point => point.time <= at) - 1
-  low = max(before - max_degree, 0)
-  high = min(before + max_degree, track.points.size - 1)
-  guesses = successive_guesses(track.points[low..=high], before - low, at)
+fn steadiest_guess(points: [Point], velocities: [Vector], before: Int, at: Time) -> Estimate {
+  guesses = successive_guesses(points, velocities, before, at)
   changes = List.filled_by(guesses.size - 1, i => distance(guesses[i], guesses[i + 1]))
   candidates = List.filled_by(changes.size, i => {
     uncertainty = changes[i] + changes[min(i + 1, changes.size - 1)]
     Estimate { time: at, position: guesses[i + 1], uncertainty }
   })
 
-  candidates.min_by(candidate => candidate.uncertainty) else panic("a track has two points")
+  candidates[least_degree(velocities) - 1..].min_by(candidate => candidate.uncertainty)
+    else panic("a track has two points")
+}
+
+fn from_positions(track: Track, before: Int, at: Time) -> Estimate {
+  low = max(before - max_degree, 0)
+  high = min(before + max_degree, track.points.size - 1)
+  steadiest_guess(track.points[low..=high], [], before - low, at)
+}
+
+// This is Hermite interpolation.
+fn from_states(track: Track, before: Int, at: Time) -> Estimate {
+  low = max(before - max_degree / 2, 0)
+  high = min(before + max_degree / 2, track.points.size - 1)
+  doubled = List.filled_by(2 * (high - low + 1), i => track.points[low + i / 2])
+  steadiest_guess(doubled, track.velocities[low..=high], 2 * (before - low), at)
+}
+
+// The track's velocities are only used if they have a tolerance.
+pub fn estimate(track: Track, at: Time, velocity_tolerance: F64? = none) -> Estimate {
+  require track.points[0].time <= at < track.points[track.points.size - 1].time
+
+  before = track.points.partition_point(point => point.time <= at) - 1
+  if velocity_tolerance is none {
+    from_positions(track, before, at)
+  } else {
+    from_states(track, before, at)
+  }
 }

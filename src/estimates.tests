@@ -1,5 +1,5 @@
 import vectors { vec3 }
-import ./samples { orbit, track_of }
+import ./samples { circle, moving_track, orbit, second, track_of }
 
 type Tick = Int where 0 <= it < 9900
 
@@ -16,4 +16,17 @@ test "points beyond a turn are left out" {
 test "two points give a straight line, and no confidence in it" {
   found = estimate(track_of([0, 10], tick => vec3(F64(tick), 0.0, 0.0)), Time(5))
   expect found == Estimate { time: Time(5), position: vec3(5.0, 0.0, 0.0), uncertainty: 10.0 }
+}
+
+type Second = Int where 0 <= it < 86_400
+
+test "velocities pin down a sparse path, up to its ends" (seconds: Second) {
+  found = estimate(moving_track(97, 900, circle), second(seconds), 1e-6)
+  expect distance(found.position, circle(seconds).0) < 0.002 and found.uncertainty < 0.01
+}
+
+test "two points and their velocities give a cubic" {
+  track = moving_track(2, 4, t => (vec3(F64(t * t * t), 0.0, 0.0), vec3(F64(3 * t * t), 0.0, 0.0)))
+  expect estimate(track, second(3), 1e-6).position == vec3(27.0, 0.0, 0.0)
+  expect estimate(track, second(3)).position == vec3(48.0, 0.0, 0.0)
 }

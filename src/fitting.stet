@@ -95,13 +95,13 @@ fn velocity_targets(track: Track, first: Int, last: Int, limits: Limits) -> List
 }
 
 // Estimates at the span's Chebyshev nodes. A series that's near these can't swing between them.
-fn guides(track: Track, span: Span, max_degree: Degree) -> List<Estimate> {
+fn guides(track: Track, span: Span, limits: Limits) -> List<Estimate> {
   length = Int(span.end) - Int(span.start)
-  count = max_degree + 1
+  count = limits.max_degree + 1
   List.filled_by(count, node => {
     share = (1.0 - (pi * (F64(node) + 0.5) / F64(count)).cos()) / 2.0
     offset = (share * F64(length)).floor().to_int(0, length - 1) else panic("a share is below 1")
-    estimate(track, Time(Int(span.start) + offset))
+    estimate(track, Time(Int(span.start) + offset), limits.velocity_tolerance)
   })
 }
 
@@ -117,7 +117,7 @@ fn fit_piece(track: Track, first: Int, last: Int, limits: Limits) -> Piece? {
 
   velocities = velocity_targets(track, first, last, limits)
   span = track.span_between(first, last)
-  estimates = guides(track, span, limits.max_degree)
+  estimates = guides(track, span, limits)
   var slack: F64 = limits.tolerance
   while slack.is_finite() {
     in_between = estimates.map(guide => {

@@ -1,6 +1,6 @@
 import vectors { vec3 }
 import ./pieces { Vector }
-import ./samples { body, orbit, track_of }
+import ./samples { body, circle, moving_track, orbit, second, track_of }
 import ./times { Time }
 import ./tracks { Point }
 
@@ -156,4 +156,31 @@ test "a velocity tolerance that's too fine is refused" {
   // This is above the limit, but a leap's rounding swamps the crawl at its ends.
   crawling = try Track.of(points, List.filled(2, vec3(0.0, 0.0, 1e-40)))
   expect fit_states(crawling, 1e-50) fails TooPrecise { has_velocities: true, .. }
+}
+
+fn stray_from_circle(segment: Segment) -> F64 {
+  var largest = 0.0
+  for seconds in 0..=Int(segment.span.end) / 1_000_000 by 5 {
+    largest = max(largest, (segment.position(second(seconds)) - circle(seconds).0).length())
+  }
+
+  largest
+}
+
+test "velocities hold a sparse circle within 20 meters all day" {
+  track = moving_track(97, 900, circle)
+  expect stray_from_circle(fit_sail(track, 0.001)) > 20.0
+  expect stray_from_circle(fit_states(track, 1e-6, each(7, 12, 32))) < 0.02
+}
+
+test "a burn between two rows doesn't bend the path between any others" {
+  track = moving_track(12, 100, t => {
+    (vec3(F64((t - 550).abs()), F64(t), 0.0), vec3(F64((t - 550).sign()), 1.0, 0.0))
+  })
+
+  segment = fit_states(track, 1e-6)
+  for t in 0..=1100 {
+    allowed = if 500 < t < 600 { 26.0 } else { 0.001 }
+    expect (segment.position(second(t)).x - F64((t - 550).abs())).abs() < allowed
+  }
 }

@@ -1,4 +1,5 @@
 // Small bodies, spans and segments for the other tests.
+import math { tau }
 import vectors { vec3 }
 import ./bodies { Body }
 import ./pieces { Piece, Vector }
@@ -61,6 +62,22 @@ pub fn orbit(tick: Int) -> Vector {
 pub fn track_of(ticks: [Int], path: fn(Int) -> Vector) -> Track {
   Track.of(ticks.map(tick => Point { time: Time(tick), position: path(tick) }))
     else panic("the ticks rise")
+}
+
+pub fn second(count: Int) -> Time { Time(count * 1_000_000) }
+
+// The position and the velocity on a circle of 7,000 km, which takes 6,000 seconds.
+pub fn circle(seconds: Int) -> (Vector, Vector) {
+  rate = tau / 6000.0
+  (cosine, sine) = ((rate * F64(seconds)).cos(), (rate * F64(seconds)).sin())
+  (vec3(cosine, sine, 0.0) * 7000.0, vec3(-sine, cosine, 0.0) * (7000.0 * rate))
+}
+
+// A track with velocities, whose rows are `spacing` seconds apart.
+pub fn moving_track(rows: Size, spacing: Int, path: fn(Int) -> (Vector, Vector)) -> Track {
+  points =
+    List.filled_by(rows, i => Point { time: second(i * spacing), position: path(i * spacing).0 })
+  Track.of(points, List.filled_by(rows, i => path(i * spacing).1)) else panic("that's a track")
 }
 
 pub fn segment_of(object: Str, center: Str, piece: Piece) -> Segment {
