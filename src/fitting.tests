@@ -184,3 +184,10 @@ test "a burn between two rows doesn't bend the path between any others" {
     expect (segment.position(second(t)).x - F64((t - 550).abs())).abs() < allowed
   }
 }
+
+test "velocities near the largest number can be fitted" {
+  track = moving_track(3, 1, t => (vec3(0.0, 0.0, 0.0), vec3(1.5e302 / F64(t + 1), 7e301, 7e301)))
+  limits = Limits { tolerance: 1.5e296, max_degree: 12, velocity_tolerance: 1.5e290 }
+  segment = fit(body("sail"), body("earth"), track, limits)
+  expect distance(segment.velocity(second(0)), track.velocities[0]) <= 1.5e290
+}

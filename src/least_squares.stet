@@ -84,9 +84,16 @@ pub fn meets_velocity(piece: Piece, target: VelocityTarget) -> Bool {
     and distance(piece.velocity(target.time), target.velocity) <= target.allowance
 }
 
-// The two tolerances may be any distance apart, but weights are squared, and mustn't overflow or
-// vanish. Long before this ratio, the lighter targets have stopped moving the heavier ones.
-const max_weight = 1e30
+// The two tolerances may be any distance apart, but weights are squared, and mustn't vanish. Far
+// above this one, light targets have already stopped moving the heavy ones.
+const min_weight = 1e-30
+
+// The weights of the first target of each kind. Neither is above 1, so neither causes an overflow.
+fn first_weights(span: Span, origin: Target, velocity_targets: [VelocityTarget]) -> (F64, F64) {
+  first = velocity_targets.first() else return (1.0, 1.0)
+  ratio = first.allowance / origin.allowance * time_scale(span)
+  (ratio.clamp(min_weight, 1.0), (1.0 / ratio).clamp(min_weight, 1.0))
+}
 
 // Returns the fit of the lowest degree that meets every target, or none if no degree does.
 pub fn shortest_series(
@@ -106,16 +113,16 @@ pub fn shortest_series(
 
   // Working from the first target keeps the numbers small, and so their rounding.
   origin = targets[0]
+  (position_weight, velocity_weight) = first_weights(span, origin, velocity_targets)
   var equations = Equations(max_degree + 1), row = List.filled(max_degree + 1, 0.0)
   for target in targets {
-    weight = origin.allowance / target.allowance
+    weight = origin.allowance / target.allowance * position_weight
     fill_row(edit row, scaled_time(span, target.time), weight)
     equations.add(edit row, (target.position - origin.position) * weight)
   }
 
   for target in velocity_targets {
-    ratio = origin.allowance / (target.allowance * time_scale(span))
-    weight = ratio.clamp(1.0 / max_weight, max_weight)
+    weight = velocity_targets[0].allowance / target.allowance * velocity_weight
     fill_slope_row(edit row, scaled_time(span, target.time), weight)
     equations.add(edit row, target.velocity * (time_scale(span) * weight))
   }

@@ -5,7 +5,7 @@ import system
 import ./bodies { Body, NewName }
 import ./chains { Query, State }
 import ./extracts
-import ./fitting { Limits, Tolerance }
+import ./fitting { Limits, Tolerance, VelocityTolerance }
 import ./gaps
 import ./least_squares { Degree }
 import ./pieces { Vector }
@@ -34,12 +34,16 @@ type Command =
 type Files = List<cli.File> where it.size > 0
 
 data Fit {
-  object: NewName,       // the body whose path this is
-  center: NewName,       // the body that it's measured from
-  tolerance: Tolerance,  // how far the fit may be from any point
-  degree: Degree = 12,   // the highest degree to use
-  into: cli.File,        // the file to add to, which is made if it's missing
-} where Body.named(object) != Body.named(center), "an object can't be its own center"
+  object: NewName,                         // the body whose path this is
+  center: NewName,                         // the body that it's measured from
+  tolerance: Tolerance,                    // how far the fit may be from any point
+  velocity_tolerance: VelocityTolerance?,  // fit the columns vx,vy,vz too, to within this
+  degree: Degree = 12,                     // the highest degree to use
+  into: cli.File,                          // the file to add to, which is made if it's missing
+}
+  where Body.named(object) != Body.named(center), "an object can't be its own center",
+    velocity_tolerance is none or degree >= 3,
+    "--degree has to be at least 3 with --velocity-tolerance"
 
 data Lookup {
   file: cli.File,
@@ -97,7 +101,10 @@ Lookup is cli.Cli {
 }
 
 Fit is cli.Cli {
-  object as "--object NAME", center as "--center NAME", tolerance as "--tolerance KM"
+  object as "--object NAME",
+  center as "--center NAME",
+  tolerance as "--tolerance KM",
+  velocity_tolerance as "--velocity-tolerance KM/S"
 }
 
 // `no_answer` means that the input was sound, but doesn't allow what was asked.
@@ -134,16 +141,19 @@ fn add_segments(file: cli.File, added: [Segment]) {
 }
 
 fn fit(points: cli.FileOrDash, options: Fit) {
-  // The table is all that was read.
-  claim before tracks.parse(table_text) {
-    last io.Reader.read_all returned table_bytes and table_text.bytes == table_bytes
+  // The table is all that was read, and its velocities count just when they have a tolerance.
+  claim before tracks.parse(table_text, with_velocities) {
+    last io.Reader.read_all returned table_bytes
+      and table_text.bytes == table_bytes
+      and with_velocities == (options.velocity_tolerance is not none)
   }
 
-  // The fit is asked for that table, at the tolerance that was given.
+  // The fit is asked for that table, at the tolerances that were given.
   claim before fitting.fit(_, _, track, limits) {
     last tracks.parse returned parsed
       and identical(track, parsed)
       and limits.tolerance == options.tolerance
+      and limits.velocity_tolerance == options.velocity_tolerance
   }
 
   // What's saved is one segment, of the bodies that were named, that gives back the table's points.
@@ -162,7 +172,16 @@ fn fit(points: cli.FileOrDash, options: Fit) {
     last tracks.parse returned track and options.tolerance >= fitting.smallest_tolerance(track)
   }
 
-  // Nor is one made or changed if either name hides a character.
+  // The table has to allow any velocity tolerance too, and its velocities come back within it.
+  claim before add_segments(_, added) {
+    last tracks.parse returned track
+      and if options.velocity_tolerance is some(given) {
+        fitting.is_velocity_fit(added[0], track, given)
+          and given >= fitting.smallest_velocity_tolerance(track)
+      }
+  }
+
+  // No file is made or changed if either name hides a character.
   claim before add_segments(_, added) {
     every segment in added {
       not bodies.hides_character(segment.object.name)
@@ -178,8 +197,16 @@ fn fit(points: cli.FileOrDash, options: Fit) {
 
   contents = io.reader_or_stdin(points.path()).read_all()
   text = contents.utf8() else fail Failure.bad_file("{points.text()}: it isn't UTF-8 text")
-  track = tracks.parse(text) catch e { fail Failure.bad_file("{points.text()}: {e}") }
-  limits = Limits { tolerance: options.tolerance, max_degree: options.degree }
+  track = tracks.parse(text, with_velocities: options.velocity_tolerance is not none) catch e {
+    fail Failure.bad_file("{points.text()}: {e}")
+  }
+
+  limits = Limits {
+    tolerance: options.tolerance,
+    max_degree: options.degree,
+    velocity_tolerance: options.velocity_tolerance,
+  }
+
   (object, center) = (Body.named(options.object), Body.named(options.center))
   segment = fitting.fit(object, center, track, limits) catch e { fail Failure.no_answer("{e}") }
 

@@ -419,14 +419,27 @@ const next_minute = "2027-01-01T00:01"
 fn prepare_crossing() {
   write_file(
     "plan.csv",
-    "time,x,y,z\n{minute}:00Z,-64,0,0\n{minute}:32Z,0,0,0\n{next_minute}:04Z,64,0,0\n",
+    """
+      time,x,y,z,vx,vy,vz
+      {minute}:00Z,-64,0,0,9,9,9
+      {minute}:32Z,0,0,0,n/a,,9
+      {next_minute}:04Z,64,0,0,9,9,9
+      """,
   )
   write_file(
     "earth.csv",
     "time,x,y,z\n{minute}:00Z,0,1024,0\n{minute}:32Z,0,992,0\n{next_minute}:04Z,0,960,0\n",
   )
-  write_file("update.csv", "time,x,y,z\n{minute}:32Z,0,0,8\n{minute}:48Z,0,0,8\n")
-  prepare(["{fit_plan} a", "{fit_earth} a", "{fit_update} a"])
+  write_file(
+    "update.csv",
+    "vz,time,x,y,z,vx,vy\n0,{minute}:32Z,0,0,8,0,0\n0,{minute}:48Z,0,0,8,0,0\n",
+  )
+  for command in [fit_plan, fit_earth] {
+    expect output_of("{command} a") == "fitted 3 points with 1 piece; the largest error is 0 km\n"
+  }
+
+  expect output_of("{fit_update} a --velocity-tolerance 1e-6")
+    == "fitted 2 points with 1 piece; the largest errors are 0 km and 0 km/s\n"
 }
 
 test "a state has the velocities of the links that give its position" with scenarios {
@@ -557,6 +570,65 @@ test "a bad range is refused, with its reason" with scenarios {
 
     // Exactly 2,000,000 rows get as far as the missing link.
     expect run_command("{ask} {start} --to {minute}:01.999999Z --step 0.000001").exit_code == 1
+  })
+}
+
+const fit_states =
+  "fit - --object sail --center earth --tolerance 0.001 --into a --velocity-tolerance"
+
+const coasting =
+  "time,x,y,z,vx,vy,vz\n{minute}:00Z,0,0,0,0,-30,0\n{next_minute}:04Z,0,-1920,0,0,-30,0\n"
+
+fn velocity_too_fine(smallest: Str) -> CommandResult {
+  limit = "the smallest that this table allows is {smallest} km/s"
+  refusal(1, "the velocity tolerance is too fine: {limit}")
+}
+
+test "a fit of velocities that's refused leaves the file as it was" with scenarios {
+  with_tool(() => {
+    prepare(["{fit_plan} a"])
+    before = read_file_bytes("a")
+    expect run_command("{fit_states} 2.9e-11", input: coasting) == velocity_too_fine("3e-11")
+    for mistake in ["0", "-1", "nan", "inf", "fast", "1 --degree 1", "1 --degree 2"] {
+      expect run_command("{fit_states} {mistake}", input: coasting).exit_code == 2
+    }
+
+    for (sound, faulty) in [("vz", "w"), ("-30", "inf"), ("-30", "")] {
+      expect run_command("{fit_states} 1", input: coasting.replace(sound, faulty)).exit_code == 2
+    }
+
+    expect read_file_bytes("a") == before
+    expect run_command("{fit_states} 3e-11 --degree 3", input: coasting).exit_code == 0
+  })
+}
+
+test "any table allows the velocity limit that it prints, and nothing below it" (
+  digits: Digits,
+  exponent: Exponent,
+  is_negative: Bool,
+  row: Index,
+  column: Index,
+) with scenarios {
+  with_tool(() => {
+    var cells = List.filled(3, List.filled(3, "{digits / 2}e{exponent}"))
+    cells[row][column] = "{if is_negative { -digits } else { digits }}e{exponent}"
+    var rows = "time,x,y,z,vx,vy,vz\n"
+    for i, velocity in cells { rows.add("{minute}:0{i}Z,0,0,0,{velocity.join(",")}\n") }
+
+    loose = "--tolerance {digits}e{exponent - 6}"
+    limit = "{digits}e{exponent - 12}".to_float() else panic("that's a number")
+    expect run_command("{fit_states} {limit.nextafter(0.0)} {loose}", input: rows)
+      == velocity_too_fine("{limit}")
+    expect read_file_bytes("a") is none
+    expect run_command("{fit_states} {limit} {loose}", input: rows).exit_code == 0
+  })
+}
+
+test "the summary has the largest error of each kind" with scenarios {
+  with_tool(() => {
+    rows = "time,x,y,z,vx,vy,vz\n{minute}:00Z,1,2,3,0,0,0\n{minute}:00.0001Z,1,2,3,0,0.3,-0.4\n"
+    expect run_command("{fit_states} 1 --tolerance 1e300", input: rows).stdout
+      .ends_with(" km and 0.5 km/s\n")
   })
 }
 

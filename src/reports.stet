@@ -18,7 +18,17 @@ pub fn fit_summary(track: Track, segment: Segment) -> Text {
 
   pieces = segment.pieces.size.with_noun("piece", "pieces")
   error = printf.format_double(largest_error, 'g', 3)
-  "fitted {track.points.size.with_commas()} points with {pieces}; the largest error is {error} km\n"
+  fitted = "fitted {track.points.size.with_commas()} points with {pieces}"
+  if track.velocities.is_empty() { return "{fitted}; the largest error is {error} km\n" }
+
+  var largest_velocity_error = 0.0
+  for i, point in track.points {
+    miss = distance(segment.velocity(point.time), track.velocities[i])
+    largest_velocity_error = max(largest_velocity_error, miss)
+  }
+
+  velocity_error = printf.format_double(largest_velocity_error, 'g', 3)
+  "{fitted}; the largest errors are {error} km and {velocity_error} km/s\n"
 }
 
 // Estimates err on the safe side, so a doubt of a few tolerances is no reason to warn.
