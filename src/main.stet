@@ -211,7 +211,7 @@ fn fit(points: cli.FileOrDash, options: Fit) {
   segment = fitting.fit(object, center, track, limits) catch e { fail Failure.no_answer("{e}") }
 
   add_segments(options.into, [segment])
-  if reports.fit_warning(track, segment, options.tolerance) is some(warning) {
+  if reports.fit_warning(track, segment, limits) is some(warning) {
     Log.line("sail: warning: {system.unquoted_line(warning)}")
   }
 

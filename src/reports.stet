@@ -3,9 +3,10 @@ import printf
 import unicode
 import ./chains { State }
 import ./estimates { estimate }
+import ./fitting { Limits }
 import ./pieces { distance }
 import ./segments { Segment }
-import ./times { Time }
+import ./times { Span, Time }
 import ./tracks { Point, Track }
 
 pub fn fit_summary(track: Track, segment: Segment) -> Text {
@@ -34,24 +35,39 @@ pub fn fit_summary(track: Track, segment: Segment) -> Text {
 // Estimates err on the safe side, so a doubt of a few tolerances is no reason to warn.
 const doubt_to_warn_of = 10.0
 
+// Wrong velocities bend the path into an S, which crosses the true one halfway between the points.
+// So with velocities, this looks at the thirds in place of the middle.
+fn doubt_between(track: Track, segment: Segment, span: Span, limits: Limits) -> F64 {
+  proved require segment.span.has(span.start) and segment.span.has(span.end)
+
+  parts = if limits.velocity_tolerance is none { 2 } else { 3 }
+  var largest = 0.0
+  for part in 1..parts {
+    at = Time(Int(span.start) + (Int(span.end) - Int(span.start)) * part / parts)
+    guess = estimate(track, at, limits.velocity_tolerance)
+    doubt = distance(segment.position(at), guess.position) + guess.uncertainty
+    if doubt > largest { largest = doubt }
+  }
+
+  largest
+}
+
 // The tolerance only binds the fit at the points. This names the two points that it's most likely
 // to be far off between, if there are any.
-pub fn fit_warning(track: Track, segment: Segment, tolerance: F64) -> Text? {
+pub fn fit_warning(track: Track, segment: Segment, limits: Limits) -> Text? {
   proved require every point in track.points { segment.span.has(point.time) }
 
   var largest_doubt = 0.0, worst = track.span_between(0, 1)
   for i in 1..track.points.size {
     span = track.span_between(i - 1, i)
-    middle = Time((Int(span.start) + Int(span.end)).floor_div(2))
-    guess = estimate(track, middle)
-    doubt = distance(segment.position(middle), guess.position) + guess.uncertainty
+    doubt = doubt_between(track, segment, span, limits)
     if doubt > largest_doubt {
       largest_doubt = doubt
       worst = span
     }
   }
 
-  if largest_doubt <= doubt_to_warn_of * tolerance { return none }
+  if largest_doubt <= doubt_to_warn_of * limits.tolerance { return none }
   amount = printf.format_double(largest_doubt, 'g', 2)
   "between the points at {worst.start} and {worst.end}, the path may be off by about {amount} km"
 }
