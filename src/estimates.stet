@@ -87,14 +87,36 @@ fn from_states(track: Track, before: Int, at: Time) -> Estimate {
   steadiest_guess(doubled, track.velocities[low..=high], 2 * (before - low), at)
 }
 
+// Whether the positions around a row suggest the velocity that it has. They suggest the slope that
+// the chords to its neighbors tend to, so that's estimated as a position is.
+fn suits_positions(track: Track, row: Int, velocity_tolerance: F64) -> Bool {
+  if track.points.size == 2 { return false }
+
+  here = track.points[row]
+  low = max(row - max_degree, 0)
+  high = min(row + max_degree, track.points.size - 1)
+  chords = track.points[low..=high].filter(point => point.time != here.time).map(point => {
+    slope = (point.position - here.position) / seconds_between(here.time, point.time)
+    Point { time: point.time, position: slope }
+  })
+
+  tangent = steadiest_guess(chords, [], (row - low - 1).clamp(0, chords.size - 2), here.time)
+  distance(tangent.position, track.velocities[row]) <= velocity_tolerance + tangent.uncertainty
+}
+
 // The track's velocities are only used if they have a tolerance.
 pub fn estimate(track: Track, at: Time, velocity_tolerance: F64? = none) -> Estimate {
   require track.points[0].time <= at < track.points[track.points.size - 1].time
 
   before = track.points.partition_point(point => point.time <= at) - 1
-  if velocity_tolerance is none {
-    from_positions(track, before, at)
-  } else {
-    from_states(track, before, at)
-  }
+  plain = from_positions(track, before, at)
+  allowed = velocity_tolerance else return plain
+  steered = from_states(track, before, at)
+
+  // Following every velocity exactly magnifies rounding across a long gap. So the positions alone
+  // are used where they give a surer path, so long as that has the right velocities at both ends.
+  is_plain_better = plain.uncertainty < steered.uncertainty
+    and suits_positions(track, before, allowed)
+    and suits_positions(track, before + 1, allowed)
+  if is_plain_better { plain } else { steered }
 }

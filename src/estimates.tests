@@ -30,3 +30,10 @@ test "two points and their velocities give a cubic" {
   expect estimate(track, second(3), 1e-6).position == vec3(27.0, 0.0, 0.0)
   expect estimate(track, second(3)).position == vec3(48.0, 0.0, 0.0)
 }
+
+test "velocities show a swerve that the positions hide" {
+  // These are the cubic through two rows, and the quartic that takes in a third one's position.
+  (rows, swerve) = each((2, 9.375), (3, 4.1015625), (30, 4.1015625))
+  track = moving_track(rows, 100, t => (vec3(F64(t), 0.0, 0.0), vec3(1.0, 1.0, 0.0)))
+  expect estimate(track, second(25), 1e-6).position.y == swerve
+}

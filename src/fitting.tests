@@ -191,3 +191,11 @@ test "velocities near the largest number can be fitted" {
   segment = fit(body("sail"), body("earth"), track, limits)
   expect distance(segment.velocity(second(0)), track.velocities[0]) <= 1.5e290
 }
+
+test "rounded velocities don't spoil a path that its positions already pin down" {
+  rounded =
+    moving_track(200, each(60, 300), t => (circle(t).0, circle(t).1.map(v => v.round_to(2))))
+  segment = fit_states(rounded, 0.01)
+  expect stray_from_circle(segment) < 0.002
+  expect segment.pieces.size == fit_sail(rounded, 0.001).pieces.size
+}
