@@ -401,3 +401,24 @@ pub fn state(segments: [Segment], query: Query) -> State? {
 
   State { time: query.at, position: offset, velocity }
 }
+
+// The segment added last gives its object's velocity too, so a fit's velocities come back.
+pub proof fn last_added_gives_the_state(older: [Segment], added: Segment, at: Time) {
+  require older.size < Size.max_items() and added.span.start <= at <= added.span.end
+
+  spec offset = Vec3.zero() + added.position(at) - Vec3.zero()
+  spec velocity = Vec3.zero() + added.velocity(at) - Vec3.zero()
+  claim if offset.is_finite() and velocity.is_finite() {
+    identical(
+      state(older + [added], Query { object: added.object, center: added.center, at }),
+      some(State { time: at, position: offset, velocity }),
+    )
+  }
+
+  if link_at(added, at) is some(link) {
+    last_link_is_the_route(links_at(older + [added], at), link)
+    prove identical(sum_of([link]) - sum_of([]), offset)
+    prove identical(velocity_of([link]) - velocity_of([]), velocity)
+    last_added_gives_the_position(older, added, at)
+  }
+}
