@@ -21,12 +21,8 @@ pub fn link_at(segment: Segment, at: Time) -> Link? {
   }
 
   if not segment.span.has(at) { return none }
-  Link {
-    object: segment.object,
-    center: segment.center,
-    offset: segment.position(at),
-    velocity: segment.velocity(at),
-  }
+  (offset, velocity) = segment.position_and_velocity(at)
+  Link { object: segment.object, center: segment.center, offset, velocity }
 }
 
 // Returns the links oldest first, like the segments.

@@ -74,6 +74,15 @@ pub fn Segment.velocity(self, at: Time) -> Vector {
   @pieces[@piece_index(at)].velocity(at)
 }
 
+// This searches for the piece only once.
+pub fn Segment.position_and_velocity(self, at: Time) -> (Vector, Vector) {
+  proved require @span.has(at)
+  claim identical(result, (@position(at), @velocity(at)))
+
+  piece = @pieces[@piece_index(at)]
+  (piece.position(at), piece.velocity(at))
+}
+
 // Returns the part of the segment that's in a range. The pieces at its ends are kept whole, since a
 // shorter piece would need other coefficients.
 pub fn Segment.clipped(self, range: Span) -> Segment? {
