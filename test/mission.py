@@ -50,6 +50,14 @@ def positions(file, name, center, times):
     return [tuple(map(float, row.split(",")[1:])) for row in rows]
 
 
+def table_of(command, file, name, center, first, last, step):
+    return sail(command, file, name, center, "--from", stamp(first), "--to", stamp(last), "--step", str(step))
+
+
+def numbers(table):
+    return [tuple(map(float, row.split(",")[1:])) for row in table.splitlines()[1:]]
+
+
 def read_segments(file):
     """Returns each segment's bodies and pieces. A piece has its times and its coefficients' bytes."""
     data, at = pathlib.Path(file).read_bytes(), 0
@@ -118,3 +126,20 @@ inside = [*range(first, last, 433), last]
 assert positions("part", "sail", "sun", inside) == positions("mission", "sail", "sun", inside)
 assert f"missing link: sail -> earth (ends {stamp(last)})" in sail(
     "position", "part", "sail", "earth", stamp(last + 1), exit_code=1)
+
+# A range of states has the positions of its times, and the orbits' own velocities.
+states = table_of("state", "mission", "sail", "sun", first, last, 433)
+assert table_of("state", "part", "sail", "sun", first, last, 433) == states
+assert [row[:3] for row in numbers(states)] == positions("mission", "sail", "sun", inside)
+for t, row in zip(inside, numbers(states)):
+    newest = update if 100 * DAY <= t <= 110 * DAY else plan
+    before, after = ([a + b for a, b in zip(newest(t + half), earth(t + half))] for half in (-0.5, 0.5))
+    assert math.dist(row[3:], [b - a for a, b in zip(before, after)]) <= 2e-5, t
+
+# What `state` prints can be fitted again, and every row comes back.
+states = table_of("state", "plan", "sail", "earth", 0, 365 * DAY, 600)
+sail("fit", "-", "--object", "sail", "--center", "earth", "--tolerance", str(TOLERANCE),
+     "--velocity-tolerance", "1e-6", "--into", "refitted", table=states)
+again = table_of("state", "refitted", "sail", "earth", 0, 365 * DAY, 600)
+for given, found in zip(numbers(states), numbers(again), strict=True):
+    assert math.dist(given[:3], found[:3]) <= TOLERANCE and math.dist(given[3:], found[3:]) <= 1e-6
