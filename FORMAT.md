@@ -17,4 +17,4 @@ An entry's object and center differ, and its pieces cover its times. Every piece
 
 Entries are in the order that they were added. An object's position at time t comes from its last entry that has start ≤ t ≤ end. If such entries lead from center to center back to where they began, the first of them in the file isn't used at t.
 
-Each piece starts where the one before ends, and the later piece is used at that instant. For a piece from a to b, the position is the sum of c[k] T[k](x), where T[k] is the Chebyshev polynomial of degree k, and x = (2t − a − b) / (b − a). After an extract, pieces may reach beyond their entry's times. They must not be used there.
+Each piece starts where the one before ends, and the later piece is used at that instant. For a piece from a to b, the position is the sum of c[k] T[k](x), where T[k] is the Chebyshev polynomial of degree k, and x = (2t − a − b) / (b − a). The velocity is that sum's rate of change, and isn't stored. After an extract, pieces may reach beyond their entry's times. They must not be used there.

@@ -24,7 +24,9 @@ None.
 - A table needs at least two rows, with rising times. Its columns may come in any order, and others are ignored, but no two may have the same name.
 - A segment covers all the time from its table's first row to its last. To leave a hole uncovered, fit the two sides separately.
 - `fit` warns when it estimates that the path may be off by over ten tolerances between two points.
-- Where two pieces meet, the path may jump by up to twice the tolerance.
+- Between two rows, the path follows the positions alone if they give a surer estimate, and agree with both rows' velocities. So rounded velocities don't spoil a path that's already pinned down.
+- Pieces only meet at rows, so a low `--degree` may be far off between sparse rows, even with their velocities.
+- Where two pieces meet, the path may jump by up to twice the tolerance. The later piece gives the position and the velocity at that instant.
 - `fit` refuses a name with an ordinary space at an end. Those inside a name are kept, and two differ from one.
 - `fit` refuses a name that hides a character even if the file already has that name.
 - A time that's finer than a microsecond is refused, and never rounded.

@@ -43,12 +43,41 @@ sail: no position of sail from earth at 2027-03-16T00:00:00Z: missing link: sail
 - Times are RFC 3339, to the microsecond. A date means the midnight that begins it, even after `--to`. A span includes both ends.
 - The exit code is 1 if there's no answer, as for a missing link, and 2 for a bad argument or file.
 
+## Velocities
+
+`state` is like `position`, but adds the columns `vx`, `vy` and `vz`, in km/s. It works on any file, since a link's velocity is the rate of change of the polynomial that gives its position.
+
+```sh
+sail state week.seg sail sun 2027-03-10 2027-03-10T06:30:00Z
+```
+
+## Ranges
+
+Both commands take a range in place of their times. This writes a state for every six hours:
+
+```sh
+sail state week.seg sail earth --from 2027-03-08 --to 2027-03-15 --step 21600 > states.csv
+```
+
+There's a row at `--from`, one at each step after it that falls before `--to`, and one at `--to`. Only those times need coverage. The step is a decimal number of seconds, such as 60 or 0.25, in whole microseconds. A range may have up to 2,000,000 rows.
+
+## Fitting velocities
+
+With `--velocity-tolerance`, in km/s, `fit` needs the columns `vx`, `vy` and `vz`, and a degree of at least 3. Without it, those columns are ignored.
+
+```sh
+sail fit states.csv --object sail --center earth --tolerance 0.001 --velocity-tolerance 1e-6 --into again.seg
+```
+
+Every velocity comes back within that tolerance, measured as the length of the difference, or the fit is refused. The velocities also shape the path between rows: a low orbit with a row every 15 minutes is 22 km off without them, and 2 meters with them.
+
 ## Limits
 
 - Every day has 86,400 seconds, and a leap second is refused. Tabulate a path across one in a uniform scale, such as TDB.
-- All tables are in kilometers, on one set of axes. A file records neither, so `sail` can't check that.
-- The tolerance binds only at the supplied points. Between them, `fit` follows an estimate from the nearby points, and warns if they seem too sparse or noisy. That's only a guess, which can miss a maneuver or greatly understate it, so fit the two sides of a maneuver separately. A fit that gets a warning is still saved, and exits with 0.
-- The smallest tolerance that a table allows is the largest absolute value of any x, y or z in it, divided by 10^15. `fit` refuses a finer one with exit code 1, and gives that number.
+- All tables are in kilometers and km/s, on one set of axes. A file records neither, so `sail` can't check that.
+- The tolerance binds only at the supplied points. Between them, `fit` follows an estimate from the nearby points and any velocities that it fits, and warns if they seem too sparse, noisy or at odds. That's only a guess, which can miss a maneuver or greatly understate it, so fit the two sides of a maneuver separately. A fit that gets a warning is still saved, and exits with 0.
+- The smallest tolerance that a table allows is the largest absolute value of any x, y or z in it, divided by 10^15. `fit` refuses a finer one with exit code 1, and gives that number. So it does for a velocity tolerance below the largest absolute vx, vy or vz, divided by 10^12.
+- Velocities may jump at a join between two pieces, and at an override's edge. They're only bound at rows that were fitted with a velocity tolerance.
 - Names ignore only the case of ASCII letters. "Šteins" and "šteins" are two bodies, and so are two encodings of an accent.
 - `fit` refuses, with exit code 2, an object or a center that has an invisible character (Unicode's Default_Ignorable_Code_Point) or any space other than U+0020. Files that already have such names can still be listed, merged, extracted and queried by those names.
 - Where links form a loop, as when one segment has the Moon from the Earth and another the Earth from the Moon, the oldest of them gives way.
@@ -60,6 +89,7 @@ The proofs cover the runs that don't panic or run out of memory. They start at t
 **Fitting**
 - The segment that `fit` saves has the bodies that you named, covers the time from the first point to the last, and gives back every point within your tolerance. This holds because each piece is checked against its points on every run, and divided if it misses. Reading the table, and that a fit is found at all, are only tested.
 - `fit` makes or changes no file if the tolerance is below the table's limit, and no other tolerance is refused as being below it. The largest coordinate is always found. Dividing it by 10^15, and printing the result, are only tested.
+- With a velocity tolerance, that segment also gives back every velocity within it, which is checked on every run too. No file is made or changed if that tolerance is below its own limit, and no other is refused as being below it. The largest vx, vy or vz is always found, but dividing it is only tested.
 - `fit` never saves a new segment whose object or center hides a character. Which characters count is only tested, for every code point.
 
 **Files**
@@ -77,12 +107,21 @@ The proofs cover the runs that don't panic or run out of memory. They start at t
 - Once it has read its file, `position` prints just when every time has a position, and all that it prints is a table made from those, in order. Turning them into digits is only tested.
 - A gap that's found for a missing-link message is real: the body has no link then, and the times and centers are those of its nearest links before and after. Which bodies the message names, and its words, are only tested.
 
+**States**
+- A state's position is just what `position` gives, to the last bit, and there's no state where there's no position.
+- Its velocity is added along the same links, and each link's comes from the same piece of the same segment as its position. The state is given unless a sum overflows.
+- Throughout its span, a file's last segment gives its object's state from its center, unless that overflows.
+- Once it has read its file, `state` prints just when every time has a state, and all that it prints is a table made from those, in order. Turning them into digits is only tested, and so is that its refusals have `position`'s words and exit codes.
+
+**Ranges**
+- A range's times are its start, each whole number of steps after it that falls before its end, and its end, with none repeated. They're passed on to be printed just as listed times are. Reading the step, and refusing a bad range, are only tested.
+
 **Extracts**
-- Inside its range, the file that `extract` saves gives the same positions as the one that it read, to the last bit. Its coefficients are copies, and it covers no time outside the range. A range is only refused if no segment reaches into it.
+- Inside its range, the file that `extract` saves gives the same positions and velocities as the one that it read, to the last bit. Its coefficients are copies, and it covers no time outside the range. A range is only refused if no segment reaches into it.
 
 ## What's only tested
 
-- The arithmetic: evaluating a polynomial, measuring a distance, and accuracy between the supplied points. The tolerance's proof takes the first two as they are.
+- The arithmetic: evaluating a polynomial and its rate of change, measuring a distance, and accuracy between the supplied points. The tolerances' proofs take the first two as they are.
 - Reading the command line, tables and times, passing them to the right command, and all that's printed.
 - That a missing-link message names just the links that it would take to get a position, or else where the two chains stop.
 - That a crash, a failing disk or a second run loses nothing.
@@ -90,4 +129,4 @@ The proofs cover the runs that don't panic or run out of memory. They start at t
 
 ## Speed
 
-A million points of a low orbit, in 58 MB of CSV, are fitted to a meter in about 8 seconds, and take 5 MB. Looking up 20,000 positions in that file takes a tenth of a second. Tables and files are held in memory.
+A million points of a low orbit, in 58 MB of CSV, are fitted to a meter in about 8 seconds, and take 5 MB. Looking up 20,000 positions in that file takes a tenth of a second, and a range of 2,000,000 states takes about 2 seconds and 320 MB of memory. Fitting a million points with their velocities takes about 15 seconds. Tables and files are held in memory.
