@@ -181,6 +181,8 @@ proof fn last_link_is_the_route(all: List<Link>, link: Link) {
   claim is_route(links, link.object, link.center, [link], [])
 
   prove identical(newest(all, link.object), some(link))
+
+  // Any loop through this link also has its center's, which is older.
   prove rank(all, link.center) < rank(all, link.object)
   prove every ring: List<Link> {
     every i in 0..ring.size {
