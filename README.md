@@ -111,7 +111,7 @@ The proofs cover the runs that don't panic or run out of memory. They start at t
 - A state's position is just what `position` gives, to the last bit, and there's no state where there's no position.
 - Its velocity is added along the same links, and each link's comes from the same piece of the same segment as its position. The state is given unless a sum overflows.
 - Throughout its span, a file's last segment gives its object's state from its center, unless that overflows.
-- Once it has read its file, `state` prints just when every time has a state, and all that it prints is a table made from those, in order. Turning them into digits is only tested, and so is that its refusals have `position`'s words and exit codes.
+- Once it has read its file, `state` prints just when every time has a state, and all that it prints is a table made from those, in order. The digits, and the words and exit codes of its refusals, are only tested.
 
 **Ranges**
 - A range's times are its start, each whole number of steps after it that falls before its end, and its end, with none repeated. They're passed on to be printed just as listed times are. Reading the step, and refusing a bad range, are only tested.
