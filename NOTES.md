@@ -1,7 +1,7 @@
 # Notes
 
 ## Open questions
-None.
+- Should `extract --object` or `--center` ever hand over a path that the file no longer uses? Say the sail's plan is from the Earth, and a later correction is from the Sun. Taking all of the plan for `--center earth` would undo the correction, against rules 2, 5 and 11. So the corrected times are left out, though the ticket only speaks of cutting to the range.
 
 ## Rules that must always hold
 1. Every point that I supplied comes back within my tolerance, or the fit is refused.
@@ -16,6 +16,8 @@ None.
 10. With a velocity tolerance, every velocity that I supplied comes back within it, or the fit is refused.
 11. A state's position is just what `position` gives, and its velocity comes from the same pieces of the same segments. An extract changes neither inside its range, by even a bit.
 12. A range prints just what its times would print if I listed them.
+13. Every segment in an extract matches each name that I gave. A name may leave me with a missing link, but never with a position or a velocity that the whole file doesn't give.
+14. Without a name, an extract has the range's part of every segment, even one that's overridden.
 
 ## Other rules
 - The tolerance is a straight-line distance, and not a limit on each axis.
@@ -39,4 +41,5 @@ None.
 - A step is written as digits with at most one point, and no sign, exponent or unit. It may be longer than the range, and may have zeros past the sixth place.
 - A file can't be merged into itself. Merging a file twice adds its segments twice.
 - An extract may be only partly covered, but one that would be empty is refused.
+- With a name, an extract leaves out just the times when the object's winning segment has another center than `--center`, or gives way in a loop. That may split a segment, or drop it. The cut is a microsecond clear of those times, and isn't reported.
 - `fit` saves and warns before it prints its summary. If that can't be written, it exits with 2, but the segment stays.
