@@ -148,7 +148,7 @@ spec fn is_overridden(links: [Link], body: Body) -> Bool {
 }
 
 // If the links from `start` run into a loop, this returns the body that has its oldest link.
-fn oldest_in_loop(links: [Link], start: Body) -> Body? {
+pub fn oldest_in_loop(links: [Link], start: Body) -> Body? {
   claim if result is some(body) {
     leads_to(links, start, body) and is_overridden(links, body)
   } else {
