@@ -4,7 +4,6 @@ import io
 import system
 import ./bodies { Body, NewName }
 import ./chains { Query, State }
-import ./extracts
 import ./fitting { Limits, Tolerance, VelocityTolerance }
 import ./gaps
 import ./least_squares { Degree }
@@ -13,6 +12,7 @@ import ./ranges { Range }
 import ./reports
 import ./segment_file { Unreadable }
 import ./segments { Segment }
+import ./selections { Selection }
 import ./times { Span, Time }
 import ./tracks
 
@@ -83,12 +83,19 @@ data Merge {
 data Extract {
   start: Time,    // the first time to keep
   end: Time,      // the last time to keep; a date means the midnight that begins it
+  object: Body?,  // take only from this body's segments
+  center: Body?,  // take only from segments that are measured from this body
   out: cli.File,  // the file to make, which mustn't exist yet
-} where start <= end, "--from is after --to"
+}
+  where start <= end, "--from is after --to",
+    object is none or object != center, "an object can't be its own center"
 
 Command is cli.Cli
 Merge is cli.Cli
-Extract is cli.Cli { start as "--from TIME", end as "--to TIME" }
+
+Extract is cli.Cli {
+  start as "--from TIME", end as "--to TIME", object as "--object NAME", center as "--center NAME"
+}
 
 Lookup is cli.Cli {
   file as "FILE",
@@ -342,15 +349,19 @@ fn merge(files: [cli.File], options: Merge) {
 }
 
 fn extract(file: cli.File, options: Extract) {
-  // The new file holds the range's part of what was read.
+  // The new file holds the part of what was read that the range and the names select.
   claim before io.save_new(path, contents, _) {
     path == options.out.path()
       and last load(source) returned whole
       and source.path() == file.path()
-      and segment_file.holds(contents, extracts.extract(whole, Span {
-        start: options.start,
-        end: options.end,
-      }))
+      and segment_file.holds(
+        contents,
+        selections.select(
+          whole,
+          Span { start: options.start, end: options.end },
+          Selection { object: options.object, center: options.center },
+        ),
+      )
   }
 
   claim if succeeds { io.save_new returned _ }
@@ -362,9 +373,14 @@ fn extract(file: cli.File, options: Extract) {
     }
   }
 
-  parts = extracts.extract(load(file), Span { start: options.start, end: options.end })
+  segments = load(file)
+  range = Span { start: options.start, end: options.end }
+  selection = Selection { object: options.object, center: options.center }
+  parts = selections.select(segments, range, selection)
   if parts.is_empty() {
-    fail Failure.no_answer("{file.text()} has nothing from {options.start} to {options.end}")
+    fail Failure.no_answer(
+      "{file.text()} has {reports.nothing_to_take(segments, range, selection)}"
+    )
   }
 
   io.save_new(options.out.path(), segment_file.encode(parts))

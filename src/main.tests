@@ -193,7 +193,11 @@ test "a file that already has such a name can still be used" with scenarios {
       "{fit_plan} a",
       "merge a --into b",
       "extract b --from 1970-01-01 --to 1970-01-02 --out c",
+      "extract b --from 1970-01-01 --to 1970-01-02 --object '{name}' --out object",
+      "extract b --from 1970-01-01 --to 1970-01-02 --center '{name}' --out center",
+      "merge object center --into d",
     ])
+    expect read_file_bytes("d") == read_file_bytes("c")
     for file in ["a", "b", "c"] {
       expect output_of("list {file}").count(name) == 2
       expect output_of("position {file} '{name}' earth 1970-01-01").ends_with(",5,0,0\n")
@@ -376,6 +380,78 @@ test "an extract is never empty, and never replaces a file" with scenarios {
     expect run_command("extract a --from 2027-03-05 --to 2027-03-04 --out b").exit_code == 2
     expect run_command("extract a --from 2027-03-04 --to 2027-03-05 --out a").exit_code == 2
     expect read_file_bytes("a") == before and read_file_bytes("b") is none
+  })
+}
+
+const extract_days = "extract a --from 2027-01-02 --to 2027-01-05"
+
+fn fit_still(object: Str, center: Str, first_day: Int, last_day: Int, x: Int) {
+  write_file("table", "time,x,y,z\n2027-01-0{first_day},{x},0,0\n2027-01-0{last_day},{x},0,0\n")
+  prepare(["fit table --object {object} --center {center} --tolerance 0.001 --into a"])
+}
+
+fn prepare_mission() {
+  fit_still("sail", "earth", 1, 3, 7000)
+  fit_still("chaser", "earth", 1, 6, 8000)
+  fit_still("sail", "sun", 4, 6, 1024)
+}
+
+test "an extract takes one object, one center or both" with scenarios {
+  with_tool(() => {
+    prepare_mission()
+    header = "#  object  center  start                 end                   pieces"
+    first = "1  sail    earth   2027-01-02T00:00:00Z  2027-01-03T00:00:00Z       1"
+    expect output_of("{extract_days} --object SAIL --out sail") == ""
+    expect output_of("list sail").lines()
+      == [header, first, "2  sail    sun     2027-01-04T00:00:00Z  2027-01-05T00:00:00Z       1"]
+    expect output_of("{extract_days} --center Earth --out near") == ""
+    expect output_of("list near").lines()
+      == [header, first, "2  chaser  earth   2027-01-02T00:00:00Z  2027-01-05T00:00:00Z       1"]
+    expect output_of("{extract_days} --object sail --center earth --out both") == ""
+    expect output_of("list both").lines() == [header, first]
+  })
+}
+
+test "an extract by name doesn't bring the center's own links" with scenarios {
+  with_tool(() => {
+    prepare_mission()
+    fit_still("earth", "sun", 1, 6, 100)
+    prepare(["{extract_days} {each("--object sail", "--center earth")} --out b"])
+    expect output_of("position a sail sun 2027-01-02").ends_with(",7100,0,0\n")
+    expect output_of("position b sail earth 2027-01-02").ends_with(",7000,0,0\n")
+    outcome = run_command("position b sail sun 2027-01-02")
+    expect outcome.exit_code == 1 and outcome.stderr.contains("missing link")
+  })
+}
+
+test "an extract with nothing to take gives its range and its names" with scenarios {
+  with_tool(() => {
+    prepare_mission()
+    ask = "{extract_days} --out b"
+    nothing = "a has nothing from 2027-01-02T00:00:00Z to 2027-01-05T00:00:00Z"
+    expect run_command("{ask} --object earth") == refusal(1, "{nothing} for earth")
+    expect run_command("{ask} --center sail") == refusal(1, "{nothing} that's measured from sail")
+    expect run_command("{ask} --object chaser --center sun")
+      == refusal(1, "{nothing} for chaser that's measured from sun")
+
+    fit_still("chaser", "sun", 2, 5, 2048)
+    overridden = "except what newer segments override"
+    expect run_command("{ask} --object chaser --center earth")
+      == refusal(1, "{nothing} for chaser that's measured from earth, {overridden}")
+    expect read_file_bytes("b") is none
+  })
+}
+
+test "an extract refuses a bad name, or the same body for both" with scenarios {
+  with_tool(() => {
+    prepare_mission()
+    expect run_command("{extract_days} --object Sail --center SAIL --out b")
+      == refusal(2, "an object can't be its own center (see --help)")
+    for mistake in ["--object ''", "--center ' earth'"] {
+      expect run_command("{extract_days} {mistake} --out b").exit_code == 2
+    }
+
+    expect read_file_bytes("b") is none
   })
 }
 

@@ -9,7 +9,7 @@ import ./times { Span, Time }
 // A name that isn't given matches any body.
 pub data Selection { object: Body? = none, center: Body? = none }
 
-fn Selection.matches(self, object: Body, center: Body) -> Bool {
+pub fn Selection.matches(self, object: Body, center: Body) -> Bool {
   (@object is none or @object == object) and (@center is none or @center == center)
 }
 
