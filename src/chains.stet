@@ -1,6 +1,6 @@
 // Finds one body's position and velocity from another by chaining links. Time only matters in
 // `links_at`, so two files that have the same links at a time give the same answers then.
-part proofs/chains
+part proofs/chains, proofs/loops
 
 import vectors { Vec3 }
 import ./bodies { Body }
@@ -30,7 +30,9 @@ pub fn links_at(segments: [Segment], at: Time) -> List<Link> {
   segments.filter_map(segment => link_at(segment, at))
 }
 
-fn newest(links: [Link], object: Body) -> Link? { links.last_where(link => link.object == object) }
+pub fn newest(links: [Link], object: Body) -> Link? {
+  links.last_where(link => link.object == object)
+}
 
 // Adding a segment overrides its object's link during its span, and changes no other link.
 pub proof fn last_added_wins(older: [Segment], added: Segment, object: Body, at: Time) {
@@ -139,7 +141,7 @@ spec fn is_loop(links: [Link], ring: [Link]) -> Bool {
 }
 
 // The body's link is the oldest of a loop, so newer links already join it to its center.
-spec fn is_overridden(links: [Link], body: Body) -> Bool {
+pub spec fn is_overridden(links: [Link], body: Body) -> Bool {
   any ring: List<Link> {
     is_loop(links, ring)
       and ring.any(link => link.object == body)

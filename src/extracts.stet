@@ -39,7 +39,7 @@ pub proof fn saved_answers_are_unchanged(file: [u8], range: Span, query: Query) 
   if decode(file) returns whole { answers_are_unchanged(whole, range, query) }
 }
 
-proof fn links_are_unchanged(segments: [Segment], range: Span, at: Time) {
+pub proof fn links_are_unchanged(segments: [Segment], range: Span, at: Time) {
   require range.has(at)
   claim identical(links_at(extract(segments, range), at), links_at(segments, at))
 

@@ -349,6 +349,8 @@ fn merge(files: [cli.File], options: Merge) {
 }
 
 fn extract(file: cli.File, options: Extract) {
+  spec wanted = Selection { object: options.object, center: options.center }
+
   // The new file holds the part of what was read that the range and the names select.
   claim before io.save_new(path, contents, _) {
     path == options.out.path()
@@ -356,20 +358,28 @@ fn extract(file: cli.File, options: Extract) {
       and source.path() == file.path()
       and segment_file.holds(
         contents,
-        selections.select(
-          whole,
-          Span { start: options.start, end: options.end },
-          Selection { object: options.object, center: options.center },
-        ),
+        selections.select(whole, Span { start: options.start, end: options.end }, wanted),
       )
   }
 
   claim if succeeds { io.save_new returned _ }
 
-  // A range is only refused if it has no part of any segment.
+  // Without a name, a range is only refused if it has no part of any segment.
+  spec has_name = options.object is not none or options.center is not none
   claim after load(_) returned whole {
-    io.save_new called or every segment in whole {
+    io.save_new called or has_name or every segment in whole {
       segment.span.end < options.start or options.end < segment.span.start
+    }
+  }
+
+  // With a name, it's only refused if no link that matches ever wins in it.
+  claim after load(_) returned whole {
+    io.save_new called or not has_name or every object: Body {
+      every at: Time {
+        if options.start <= at <= options.end {
+          not selections.is_taken(chains.links_at(whole, at), wanted, object)
+        }
+      }
     }
   }
 

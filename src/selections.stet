@@ -1,9 +1,11 @@
 // Extracts the segments of one object, or of one center. Just leaving out the others would bring
 // back whatever they override, so each segment is cut to the times when its object's link is taken.
+part proofs/selections
+
 import ./bodies { Body }
-import ./chains { Link, links_at, oldest_in_loop }
+import ./chains { Link, is_overridden, links_at, newest, oldest_in_loop }
 import ./extracts { extract }
-import ./segments { Segment }
+import ./segments { Segment, clipping_keeps_states }
 import ./times { Span, Time }
 
 // A name that isn't given matches any body.
@@ -16,10 +18,24 @@ pub fn Selection.matches(self, object: Body, center: Body) -> Bool {
 // Every link that matches has this body at one of its ends.
 fn Selection.named_body(self) -> Body? { @object else @center }
 
-// Returns the objects whose newest link matches, and doesn't give way in a loop.
+// The object's newest link matches, and doesn't give way in a loop.
+pub spec fn is_taken(links: [Link], selection: Selection, object: Body) -> Bool {
+  newest(links, object) is some(link)
+    and selection.matches(object, link.center)
+    and not is_overridden(links, object)
+}
+
 fn taken_objects(links: [Link], selection: Selection) -> Set<Body> {
+  require selection.named_body() is not none
+  claim every object: Body { result.has(object) == is_taken(links, selection, object) }
+
   var objects = Set<Body>()
-  for link in links {
+  for i, link in links {
+    invariant every object: Body {
+      objects.has(object)
+        == (newest(links[..i], object) is some(last) and selection.matches(object, last.center))
+    }
+
     if selection.matches(link.object, link.center) {
       objects.add(link.object)
     } else {
@@ -27,15 +43,26 @@ fn taken_objects(links: [Link], selection: Selection) -> Set<Body> {
     }
   }
 
-  if selection.named_body() is some(named) and oldest_in_loop(links, named) is some(oldest) {
-    objects.swap_remove(oldest)
+  if selection.named_body() is some(named) {
+    if oldest_in_loop(links, named) is some(oldest) { objects.swap_remove(oldest) }
+    prove every object: Body {
+      if objects.has(object) and is_overridden(links, object) { false }
+    } by {
+      if newest(links, object) is some(link) { chains.overridden_link_is_found(links, link, named) }
+    }
   }
 
   objects
 }
 
+spec fn covers(spans: [Span], at: Time) -> Bool {
+  any span in spans { span.has(at) }
+}
+
 // Joins the span to the last one if they touch, so that no segment is split without need.
 fn add_span(edit spans: List<Span>, span: Span) {
+  claim every at: Time { covers(spans, at) == (covers(old spans, at) or span.has(at)) }
+
   if spans.last() is some(last) and Int(last.end) + 1 == Int(span.start) {
     spans[spans.size - 1] = Span { start: last.start, end: span.end }
   } else {
@@ -43,8 +70,23 @@ fn add_span(edit spans: List<Span>, span: Span) {
   }
 }
 
+// Each segment covers all of the range, or none of it.
+spec fn is_steady(segments: [Segment], range: Span) -> Bool {
+  every segment in segments {
+    (segment.span.start <= range.start and range.end <= segment.span.end)
+      or segment.span.end < range.start
+      or range.end < segment.span.start
+  }
+}
+
 // Divides a range where a segment starts or ends, with about half of such places on each side.
 fn halves(segments: [Segment], range: Span) -> (Span, Span)? {
+  claim if result is some((early, late)) {
+    early.start == range.start and Int(early.end) + 1 == Int(late.start) and late.end == range.end
+  } else {
+    is_steady(segments, range)
+  }
+
   cuts = (
     segments.map(segment => Int(segment.span.start))
       + segments.map(segment => Int(segment.span.end) + 1)
@@ -56,8 +98,30 @@ fn halves(segments: [Segment], range: Span) -> (Span, Span)? {
 // For each object, the spans in which its link is taken, in order.
 type Coverage = Map<Body, List<Span>>
 
+spec fn is_covered(coverage: Coverage, object: Body, at: Time) -> Bool {
+  coverage.get(object) is some(spans) and covers(spans, at)
+}
+
 // Each half only gets its own segments, so that a long file isn't searched again for every span.
 fn add_coverage(edit coverage: Coverage, segments: [Segment], range: Span, selection: Selection) {
+  require selection.named_body() is not none
+  claim every object: Body {
+    every at: Time {
+      is_covered(coverage, object, at)
+        == (is_covered(old coverage, object, at)
+          or (range.has(at) and is_taken(links_at(segments, at), selection, object)))
+    }
+  } by {
+    if halves(segments, range) is some((early, late)) {
+      if early.has(at) { extracts.links_are_unchanged(segments, early, at) }
+      if late.has(at) { extracts.links_are_unchanged(segments, late, at) }
+    } else if range.has(at) {
+      steady_links(segments, range, at)
+      chains.same_links_win(links_at(segments, at), links_at(segments, range.start), object)
+      chains.same_links_win(links_at(segments, range.start), links_at(segments, at), object)
+    }
+  }
+
   if halves(segments, range) is some((early, late)) {
     add_coverage(edit coverage, extract(segments, early), early, selection)
     add_coverage(edit coverage, extract(segments, late), late, selection)
@@ -65,23 +129,93 @@ fn add_coverage(edit coverage: Coverage, segments: [Segment], range: Span, selec
   }
 
   // The same segments cover all of the range, so any time stands for the rest.
-  for object in taken_objects(links_at(segments, range.start), selection) {
+  objects = taken_objects(links_at(segments, range.start), selection)
+  for object in objects {
+    invariant every body: Body {
+      every at: Time {
+        is_covered(coverage, body, at)
+          == (is_covered(old coverage, body, at)
+            or (range.has(at) and objects.has(body) and not _rest.has(body)))
+      }
+    }
+
     add_span(edit coverage.get_or_insert(object, []), range)
   }
 }
 
+fn parts_of(segment: Segment, coverage: Coverage, selection: Selection) -> List<Segment> {
+  claim every part in result {
+    selection.matches(part.object, part.center)
+      and identical(segment.clipped(part.span), some(part))
+      and is_covered(coverage, part.object, part.span.start)
+      and is_covered(coverage, part.object, part.span.end)
+  }
+
+  claim every object: Body {
+    every at: Time {
+      identical(
+        newest(links_at(result, at), object),
+        if segment.object == object
+            and selection.matches(object, segment.center)
+            and is_covered(coverage, object, at) {
+          chains.link_at(segment, at)
+        } else {
+          none
+        },
+      )
+    }
+  } by {
+    if coverage.get(segment.object) is some(spans) { parts_keep_link(segment, spans, object, at) }
+  }
+
+  if not selection.matches(segment.object, segment.center) { return [] }
+  spans = coverage.get(segment.object) else return []
+  spans.filter_map(span => segment.clipped(span))
+}
+
 pub fn select(segments: [Segment], range: Span, selection: Selection) -> List<Segment> {
+  // Every part matches each name that was given.
+  claim every part in result {
+    (if selection.object is some(object) { part.object == object })
+      and (if selection.center is some(center) { part.center == center })
+  }
+
+  // It's inside the range, and it's clipped from a segment, so its coefficients are copies.
+  claim every part in result {
+    range.start <= part.span.start and part.span.end <= range.end
+  }
+
+  claim every part in result {
+    any segment in segments { identical(segment.clipped(part.span), some(part)) }
+  }
+
+  // With a name, an object has the whole file's link just when that's taken, and otherwise none.
+  claim if selection.object is none and selection.center is none {
+    identical(result, extract(segments, range))
+  } else {
+    every object: Body {
+      every at: Time {
+        identical(
+          newest(links_at(result, at), object),
+          if range.has(at) and is_taken(links_at(segments, at), selection, object) {
+            newest(links_at(segments, at), object)
+          } else {
+            none
+          },
+        )
+      }
+    }
+  }
+
   if selection.named_body() is none { return extract(segments, range) }
 
   var coverage: Coverage = Map()
   add_coverage(edit coverage, segments, range, selection)
-
-  var parts = List<Segment>()
-  for segment in segments {
-    if selection.matches(segment.object, segment.center)
-        and coverage.get(segment.object) is some(spans) {
-      parts.append(spans.filter_map(span => segment.clipped(span)))
-    }
+  parts = segments.flat_map(segment => parts_of(segment, coverage, selection))
+  prove every object: Body {
+    every at: Time { keeps_link(parts, segments, coverage, selection, object, at) }
+  } by {
+    parts_keep_winner(segments, coverage, selection, object, at)
   }
 
   parts
