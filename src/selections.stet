@@ -3,8 +3,9 @@
 part proofs/selections
 
 import ./bodies { Body }
-import ./chains { Link, is_overridden, links_at, newest, oldest_in_loop }
+import ./chains { Link, Query, is_overridden, links_at, newest, oldest_in_loop, position, state }
 import ./extracts { extract }
+import ./segment_file { decode, encode }
 import ./segments { Segment, clipping_keeps_states }
 import ./times { Span, Time }
 
@@ -219,4 +220,27 @@ pub fn select(segments: [Segment], range: Span, selection: Selection) -> List<Se
   }
 
   parts
+}
+
+// Whatever the names, a saved extract gives the whole file's position and state to the last bit, or
+// else reports a missing link.
+pub proof fn answers_are_unchanged(
+  whole: [Segment],
+  range: Span,
+  selection: Selection,
+  query: Query,
+) {
+  require range.start <= query.at <= range.end
+
+  spec saved = decode(encode(select(whole, range, selection)))
+  claim if position(saved, query) is not :missing_link(_, _) {
+    identical(position(saved, query), position(whole, query))
+      and identical(state(saved, query), state(whole, query))
+  }
+
+  if selection.named_body() is none {
+    extracts.answers_are_unchanged(whole, range, query)
+  } else {
+    chains.winners_give_same_answers(select(whole, range, selection), whole, query)
+  }
 }

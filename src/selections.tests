@@ -1,6 +1,4 @@
-import ./chains { Query, position, state }
 import ./samples { Name, Sketch, Tick, between, body, segments_of, still_segment }
-import ./segment_file { decode, encode }
 
 fn outline(segments: [Segment], selection: Selection) -> List<Text> {
   select(segments, between(0, 99), selection)
