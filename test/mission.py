@@ -143,3 +143,17 @@ sail("fit", "-", "--object", "sail", "--center", "earth", "--tolerance", str(TOL
 again = table_of("state", "refitted", "sail", "earth", 0, 365 * DAY, 600)
 for given, found in zip(numbers(states), numbers(again), strict=True):
     assert math.dist(given[:3], found[:3]) <= TOLERANCE and math.dist(given[3:], found[3:]) <= 1e-6
+
+# For two days, a correction has the sail from the Sun. An extract from the Earth leaves them out.
+left, back = 102 * DAY, 104 * DAY
+fit("escape", "sail", "sun", kepler(1.5e8, 0.02, 1.327e11), range(left, back + 1, 120))
+sail("merge", "escape", "--into", "mission")
+sail("extract", "mission", "--from", stamp(first), "--to", stamp(last), "--object", "sail",
+     "--center", "earth", "--out", "station")
+for kept, original in zip(read_segments("station"), [whole[40]] * 2 + [whole[41]] * 2, strict=True):
+    assert kept[:2] == ("sail", "earth") and set(kept[2]) <= set(original[2])
+for start, end in (first, left - 1e-6), (back + 1e-6, last):
+    question = "sail", "earth", start, end, 433
+    assert table_of("state", "station", *question) == table_of("state", "mission", *question)
+for t in left, back:
+    assert "missing link: sail -> earth" in sail("position", "station", "sail", "earth", stamp(t), exit_code=1)
