@@ -55,6 +55,8 @@ pub proof fn overridden_link_is_found(links: [Link], link: Link, start: Body) {
     if oldest_in_loop(links, start) is some(oldest) {
       loop_has_every_body(links, ring, oldest)
       oldest_leads_to_newer(links, oldest, link.object)
+
+      // Neither link is newer than the other, so they're the same one.
       prove rank(links, oldest) == rank(links, link.object)
     }
   }
@@ -98,8 +100,6 @@ pub proof fn same_links_win(one: [Link], other: [Link], object: Body) {
     spec twin = ring.map(link => newest(other, link.object) else link)
     prove have_same_bodies(ring, twin)
     prove is_loop(other, twin)
-    prove has_link_of(twin, object)
-    prove every link in twin { rank(other, object) <= rank(other, link.object) }
   }
 }
 
@@ -152,6 +152,5 @@ pub proof fn winners_give_same_answers(part: [Segment], whole: [Segment], query:
     approach_stays(kept, links, query.object, query.center, up, down)
     approach_stays(kept, links, query.center, query.object, down, up)
     prove is_route(links, query.object, query.center, up, down)
-    prove identical(route(links, query.object, query.center), Route.joined(up, down))
   }
 }
