@@ -43,6 +43,18 @@ sail: no position of sail from earth at 2027-03-16T00:00:00Z: missing link: sail
 - Times are RFC 3339, to the microsecond. A date means the midnight that begins it, even after `--to`. A span includes both ends.
 - The exit code is 1 if there's no answer, as for a missing link, and 2 for a bad argument or file.
 
+## Extracting one object or one center
+
+`extract` takes only from the segments of `--object`, or those that are measured from `--center`. With both, a segment has to match both, and they have to be different bodies. Names match as they do in `position`.
+
+```sh
+sail extract mission.seg --from 2027-03-08 --to 2027-03-15 --object sail --center earth --out station.seg
+```
+
+Nothing is converted, and a center's own links aren't brought along, so that file has a missing link for the sail from the Sun. If there's nothing to take, `extract` makes no file and exits with 1.
+
+A name never brings back a path that was overridden. If a newer segment had the sail from the Sun on March 10, the new file would have a hole for that day, and not the old plan. Likewise, it has a hole where a link gives way in a loop.
+
 ## Velocities
 
 `state` is like `position`, but adds the columns `vx`, `vy` and `vz`, in km/s. It works on any file, since a link's velocity is the rate of change of the polynomial that gives its position.
@@ -117,7 +129,10 @@ The proofs cover the runs that don't panic or run out of memory. They start at t
 - A range's times are its start, each whole number of steps after it that falls before its end, and its end, with none repeated. They're passed on to be printed just as listed times are. Reading the step, and refusing a bad range, are only tested.
 
 **Extracts**
-- Inside its range, the file that `extract` saves gives the same positions and velocities as the one that it read, to the last bit. Its coefficients are copies, and it covers no time outside the range. A range is only refused if no segment reaches into it.
+- An extract's coefficients are copies, and it covers no time outside its range.
+- Without a name, the file that `extract` saves gives the same positions and velocities inside its range as the one that it read, to the last bit. A range is only refused if no segment reaches into it.
+- With a name, every segment that's saved matches each name that you gave. Inside its range, the new file gives the same positions and velocities to the last bit, or else a missing link.
+- That file has an object's link at just the times in the range when its winning link matches, and doesn't give way in a loop. It's only refused as empty if there's no such time. The order of its segments, and that none is split, repeated or dropped without need, are only tested.
 
 ## What's only tested
 
@@ -129,4 +144,4 @@ The proofs cover the runs that don't panic or run out of memory. They start at t
 
 ## Speed
 
-A million points of a low orbit, in 58 MB of CSV, are fitted to a meter in about 8 seconds, and take 5 MB. Looking up 20,000 positions in that file takes a tenth of a second, and a range of 2,000,000 states takes about 2 seconds and 320 MB of memory. Fitting a million points with their velocities takes about 15 seconds. Tables and files are held in memory.
+A million points of a low orbit, in 58 MB of CSV, are fitted to a meter in about 8 seconds, and take 5 MB. Looking up 20,000 positions in that file takes a tenth of a second, and a range of 2,000,000 states takes about 2 seconds and 320 MB of memory. Fitting a million points with their velocities takes about 15 seconds. Extracting by name from 100,000 segments that lie end to end takes up to 3 seconds. Where thousands overlap with different ends, its time grows with their square: 2 seconds for 5,000, and 40 for 20,000. Tables and files are held in memory.
