@@ -22,7 +22,8 @@ fn Selection.named_body(self) -> Body? { @object else @center }
 // The object's newest link matches, and doesn't give way in a loop.
 pub spec fn is_taken(links: [Link], selection: Selection, object: Body) -> Bool {
   newest(links, object) is some(link)
-    and selection.matches(object, link.center)
+    and (if selection.object is some(wanted) { object == wanted })
+    and (if selection.center is some(wanted) { link.center == wanted })
     and not is_overridden(links, object)
 }
 
