@@ -96,12 +96,14 @@ Every velocity comes back within that tolerance, measured as the length of the d
 
 ## What's proved
 
-The proofs cover the runs that don't panic or run out of memory. They start at the bytes that are read, and stop at the bytes that are handed over to be saved. The disk is only tested.
+The proofs cover the runs that don't panic or run out of memory. They take your options and your table as `sail` has read them. That reading is only tested, as are the disk and the digits and words that are printed. If you repeat an option, only its last value counts, here and in the program.
+
+A body's *link* is its position from its center, as one segment gives it at one time. The link from the segment that was added last *wins*.
 
 **Fitting**
-- The segment that `fit` saves has the bodies that you named, covers the time from the first point to the last, and gives back every point within your tolerance. This holds because each piece is checked against its points on every run, and divided if it misses. Reading the table, and that a fit is found at all, are only tested.
-- `fit` makes or changes no file if the tolerance is below the table's limit, and no other tolerance is refused as being below it. The largest coordinate is always found. Dividing it by 10^15, and printing the result, are only tested.
-- With a velocity tolerance, that segment also gives back every velocity within it, which is checked on every run too. No file is made or changed if that tolerance is below its own limit, and no other is refused as being below it. The largest vx, vy or vz is always found, but dividing it is only tested.
+- The segment that `fit` saves has the bodies that you named, covers the time from the first point to the last, and gives back every point within your tolerance. This holds because each piece is checked against its points on every run, and divided if it misses. That a fit is found at all is only tested.
+- With a velocity tolerance, that segment also gives back every velocity within it, which is checked on every run too.
+- If either tolerance is below the smallest that the table allows, `fit` makes or changes no file. It refuses no other tolerance for that reason. In working out those limits, finding the table's largest values is proved, and dividing them is only tested.
 - `fit` never saves a new segment whose object or center hides a character. Which characters count is only tested, for every code point.
 
 **Files**
@@ -116,28 +118,30 @@ The proofs cover the runs that don't panic or run out of memory. They start at t
 - A position is the sum of the winning links from the object up to the first body that it shares with the center, less those from the center up to that body. The sum is rounded as 64-bit numbers are.
 - Whenever those links exist, that position is given, unless it overflows. No other link is needed.
 - A link is reported missing just when the two bodies lead to no common body. Following links never hangs.
-- Once it has read its file, `position` prints just when every time has a position, and all that it prints is a table made from those, in order. Turning them into digits is only tested.
-- A gap that's found for a missing-link message is real: the body has no link then, and the times and centers are those of its nearest links before and after. Which bodies the message names, and its words, are only tested.
+- Once it has read its file, `position` prints just when every time has a position, and all that it prints is a table made from those, in order.
+- When a missing-link message says that a body's link ends or starts, the body has no link at the time that you asked for, and those are its nearest links before and after. Which bodies the message names is only tested.
 
 **States**
 - A state's position is just what `position` gives, to the last bit, and there's no state where there's no position.
 - Its velocity is added along the same links, and each link's comes from the same piece of the same segment as its position. The state is given unless a sum overflows.
 - Throughout its span, a file's last segment gives its object's state from its center, unless that overflows.
-- Once it has read its file, `state` prints just when every time has a state, and all that it prints is a table made from those, in order. The digits, and the words and exit codes of its refusals, are only tested.
+- Once it has read its file, `state` prints just when every time has a state, and all that it prints is a table made from those, in order.
 
 **Ranges**
-- A range's times are its start, each whole number of steps after it that falls before its end, and its end, with none repeated. They're passed on to be printed just as listed times are. Reading the step, and refusing a bad range, are only tested.
+- A range's times are its start, each whole number of steps after it that falls before its end, and its end, with none repeated. They're passed on to be printed just as listed times are. Refusing a bad range is only tested.
 
 **Extracts**
 - An extract's coefficients are copies, and it covers no time outside its range.
-- Without a name, the file that `extract` saves gives the same positions and velocities inside its range as the one that it read, to the last bit. A range is only refused if no segment reaches into it.
-- With a name, every segment that's saved matches each name that you gave. Inside its range, the new file gives the same positions and velocities to the last bit, or else a missing link.
-- That file has an object's link at just the times in the range when its winning link matches, and doesn't give way in a loop. It's only refused as empty if there's no such time. The order of its segments, and that none is split, repeated or dropped without need, are only tested.
+- Without a name, the file that `extract` saves gives the same positions and velocities inside its range as the one that it read, to the last bit. It's only refused as empty if no segment reaches into the range.
+- With a name, every segment that's saved matches each name that you gave. That's proved for one `--object` and one `--center`, and doesn't hold if you repeat either with another name.
+- Inside its range, an extract by name gives the same positions and velocities as the whole file, to the last bit, or else a missing link.
+- It keeps every winning link in the range that matches your names, except where that link gives way in a loop, and it never gives an answer from any other link. It's only refused as empty if there's no link to keep. The order of its segments, and that none is split, repeated or dropped without need, are only tested.
 
 ## What's only tested
 
 - The arithmetic: evaluating a polynomial and its rate of change, measuring a distance, and accuracy between the supplied points. The tolerances' proofs take the first two as they are.
-- Reading the command line, tables and times, passing them to the right command, and all that's printed.
+- Reading the command line, tables, names and times, passing them to the right command, all that's printed, and the exit codes.
+- That an extract with nothing to take makes no file.
 - That a missing-link message names just the links that it would take to get a position, or else where the two chains stop.
 - That a crash, a failing disk or a second run loses nothing.
 - That the proofs' layout, in src/layout.stet, is the one in FORMAT.md, and that a file which another program lays out differently is read correctly. A file's structure is checked on every read.
