@@ -4,6 +4,7 @@ import server/scenarios {
   CommandResult, check_all_or_nothing, check_concurrent, read_file, read_file_bytes, run_command,
   write_file,
 }
+import sim
 import ./samples { hidden_ranges, moving_piece, segment_of, still_segment }
 
 const fit_plan = "fit plan.csv --object Sail --center Earth --tolerance 0.001 --into"
@@ -346,6 +347,25 @@ test "a merge with a bad input adds nothing" with scenarios {
     expect run_command("merge b ./a --into a")
       == refusal(2, "./a: a file can't be merged into itself")
     expect read_file_bytes("a") == before
+  })
+}
+
+test "a correction that's saved during a merge into itself isn't undone" with scenarios {
+  with_tool(() => {
+    prepare(["{fit_plan} a"])
+    operation = each(1..=40)
+    (outcome, corrected) = sim.pause_at_file_operation(
+      operation,
+      1m,
+      () => run_command("merge a --into a"),
+      _ => output_of("{fit_update} a"),
+    )
+
+    if operation == 40 { expect corrected is none }  // So no operation was left out.
+    expect outcome == refusal(2, "a: a file can't be merged into itself")
+    if corrected is not none {
+      expect output_of("position a sail earth 2027-03-04").ends_with(",4,5,6\n")
+    }
   })
 }
 
