@@ -1,8 +1,9 @@
 // These tests run the real main on a simulated machine.
+import file_details
 import math { tau }
 import server/scenarios {
-  CommandResult, check_all_or_nothing, check_concurrent, read_file, read_file_bytes, run_command,
-  write_file,
+  CommandResult, check_all_or_nothing, check_concurrent, main_host, read_file, read_file_bytes,
+  run_command, write_file,
 }
 import sim
 import ./samples { hidden_ranges, moving_piece, segment_of, still_segment }
@@ -366,6 +367,36 @@ test "a correction that's saved during a merge into itself isn't undone" with sc
     if corrected is not none {
       expect output_of("position a sail earth 2027-03-04").ends_with(",4,5,6\n")
     }
+  })
+}
+
+test "by any name, and beside any other command, a merge into itself adds nothing" with scenarios {
+  with_tool(() => {
+    prepare(["{fit_update} b"])
+    main_host().run_function(() => {
+      io.make_folders("folder")
+      file_details.make_symlink("new", "link")
+      file_details.make_symlink(".", "here")
+    })
+
+    // Otherwise the other command makes the file, and until then the link leads nowhere.
+    is_there = each(true, false)
+    if is_there { prepare(["{fit_plan} new"]) }
+    merge = each(
+      "new --into new",
+      "b ./new --into new",
+      "new b --into folder/../new",
+      "link --into new",
+      "new --into link",
+      "link --into here/new",
+    )
+    other = each(
+      "{fit_update} new",
+      "merge b --into link",
+      "extract b --from 2027-03-04 --to 2027-03-05 --out new",
+    )
+    expect run_command("merge {merge}").exit_code == 2
+    check_concurrent("merge {merge}", other, reads: ["list new"])
   })
 }
 
