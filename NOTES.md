@@ -18,6 +18,7 @@
 12. A range prints just what its times would print if I listed them.
 13. Every segment in an extract matches each name that I gave. A name may leave me with a missing link, but never with a position or a velocity that the whole file doesn't give.
 14. Without a name, an extract has the range's part of every segment, even one that's overridden.
+15. A merge of a file into itself is refused, by any path and beside any other run, so it never undoes a correction.
 
 ## Other rules
 - The tolerance is a straight-line distance, and not a limit on each axis.
@@ -39,7 +40,8 @@
 - A velocity is refused if any link's, or any sum on the way, is too large for 64-bit numbers. `position` still answers then.
 - `position` and `state` print nothing unless every time has an answer, and report the first that doesn't. Where there's no position, they give the same message.
 - A step is written as digits with at most one point, and no sign, exponent or unit. It may be longer than the range, and may have zeros past the sixth place.
-- A file can't be merged into itself. Merging a file twice adds its segments twice.
+- Merging a file twice adds its segments twice.
+- Two hard links are one file to `merge`, until a save parts them. A merge that would make its file is refused if an input is removed meanwhile, as that may have been the same file.
 - An extract may be only partly covered, but one that would be empty is refused.
 - With a name, an extract leaves out just the times when the object's winning segment has another center than `--center`, or gives way in a loop. That may split a segment, or drop it. The cut is a microsecond clear of those times, and isn't reported.
 - `fit` saves and warns before it prints its summary. If that can't be written, it exits with 2, but the segment stays.

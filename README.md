@@ -143,7 +143,7 @@ A body's *link* is its position from its center, as one segment gives it at one 
 - Reading the command line, tables, names and times, passing them to the right command, all that's printed, and the exit codes.
 - That an extract with nothing to take makes no file.
 - That a missing-link message names just the links that it would take to get a position, or else where the two chains stop.
-- That a crash, a failing disk or a second run loses nothing.
+- That a crash, a failing disk or a second run loses nothing, and that a file is never merged into itself.
 - That the proofs' layout, in src/layout.stet, is the one in FORMAT.md, and that a file which another program lays out differently is read correctly. A file's structure is checked on every read.
 
 ## Speed

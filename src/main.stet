@@ -132,14 +132,30 @@ fn load(file: cli.File) -> List<Segment> {
   }
 }
 
+// Adding a file to itself would let its old segments override one that another run just added.
+fn refuse_same_file(source: cli.File, into: cli.File) {
+  if io.is_same_file(source.path(), into.path()) {
+    fail Failure.bad_file("{source.text()}: a file can't be merged into itself")
+  }
+}
+
 // This is the only way that an existing file changes. Runs take turns, and each is all or nothing.
-fn add_segments(file: cli.File, added: [Segment]) {
-  claim never uses files except [io.update]
+// `sources` are the segment files that `added` was read from.
+fn add_segments(file: cli.File, added: [Segment], sources: [cli.File]) {
+  claim never uses files except [files.read, io.update]
   claim before io.update(path, _, _, _) { path == file.path() and not io.update called }
   claim if succeeds { io.update returned _ }
 
   io.update(file.path(), saved => {
     claim if succeeds { result == segment_file.appended(saved, added) }
+
+    // Every save puts a new file at the name, so a comparison is only sure during this run's turn.
+    for source in sources {
+      refuse_same_file(source, file)
+
+      // If both have been removed, they may have been one file.
+      if saved is none and io.stat(source.path()) is none { fail io.error(source.path(), :missing) }
+    }
 
     segment_file.appended(saved, added)
   }) catch Unreadable(e) {
@@ -164,7 +180,7 @@ fn fit(points: cli.FileOrDash, options: Fit) {
   }
 
   // What's saved is one segment, of the bodies that were named, that gives back the table's points.
-  claim before add_segments(file, added) {
+  claim before add_segments(file, added, _) {
     file.path() == options.into.path()
       and added.size == 1
       and added[0].object == Body.read(options.object)
@@ -175,12 +191,12 @@ fn fit(points: cli.FileOrDash, options: Fit) {
 
   // No file is made or changed unless the table allows the tolerance.
   claim never uses files except [files.read, add_segments]
-  claim before add_segments(_, _) {
+  claim before add_segments(_, _, _) {
     last tracks.parse returned track and options.tolerance >= fitting.smallest_tolerance(track)
   }
 
   // The table has to allow any velocity tolerance too, and its velocities come back within it.
-  claim before add_segments(_, added) {
+  claim before add_segments(_, added, _) {
     last tracks.parse returned track
       and if options.velocity_tolerance is some(given) {
         fitting.is_velocity_fit(added[0], track, given)
@@ -189,7 +205,7 @@ fn fit(points: cli.FileOrDash, options: Fit) {
   }
 
   // No file is made or changed if either name hides a character.
-  claim before add_segments(_, added) {
+  claim before add_segments(_, added, _) {
     every segment in added {
       not bodies.hides_character(segment.object.name)
         and not bodies.hides_character(segment.center.name)
@@ -199,7 +215,7 @@ fn fit(points: cli.FileOrDash, options: Fit) {
   claim if succeeds { add_segments.calls.size == 1 and add_segments returned _ }
 
   // Once the segment is saved, any warning about it is given, whatever else fails.
-  claim after add_segments(_, _) returned _ { reports.fit_warning called }
+  claim after add_segments(_, _, _) returned _ { reports.fit_warning called }
   claim after reports.fit_warning(_, _, _) returned some(_) { Log.line called }
 
   contents = io.reader_or_stdin(points.path()).read_all()
@@ -217,7 +233,7 @@ fn fit(points: cli.FileOrDash, options: Fit) {
   (object, center) = (Body.named(options.object), Body.named(options.center))
   segment = fitting.fit(object, center, track, limits) catch e { fail Failure.no_answer("{e}") }
 
-  add_segments(options.into, [segment])
+  add_segments(options.into, [segment], sources: [])
   if reports.fit_warning(track, segment, limits) is some(warning) {
     Log.line("sail: warning: {system.unquoted_line(warning)}")
   }
@@ -326,8 +342,9 @@ fn merge(files: [cli.File], options: Merge) {
     load.calls.size < files.size and file.path() == files[load.calls.size].path()
   }
 
-  claim before add_segments(file, added) {
+  claim before add_segments(file, added, sources) {
     file.path() == options.into.path()
+      and identical(sources, files)
       and load.calls.size == files.size
       and load never failed
       and identical(added, load.calls.flat_map(call => call.result else [])[..])
@@ -337,15 +354,12 @@ fn merge(files: [cli.File], options: Merge) {
 
   var added = List<Segment>()
   for file in files {
-    // Adding a file to itself would let its old segments override one that another run just added.
-    if io.is_same_file(file.path(), options.into.path()) {
-      fail Failure.bad_file("{file.text()}: a file can't be merged into itself")
-    }
-
+    // `add_segments` has the last word, but a save meanwhile would part two hard links.
+    refuse_same_file(file, options.into)
     added.append(load(file))
   }
 
-  add_segments(options.into, added)
+  add_segments(options.into, added, sources: files)
 }
 
 fn extract(file: cli.File, options: Extract) {
