@@ -32,6 +32,13 @@ fn prepare(commands: [Text]) {
   for command in commands { _ = output_of(command) }
 }
 
+// Sets an option of a command, in place of any value that it has there.
+fn with_option(command: Str, option: Str, value: Str) -> Text {
+  var words = command.words().map(word => Text(word))
+  if words.find(option) is some(at) { words.remove_range(at, at + 2) }
+  "{words.join(" ")} {option} '{value}'"
+}
+
 fn refusal(exit_code: u8, message: Str) -> CommandResult {
   CommandResult { exit_code, stderr: "sail: {message}\n" }
 }
@@ -63,14 +70,18 @@ test "a fit that's refused writes nothing" with scenarios {
       == refusal(2, "-: a path needs at least two points")
     expect run_command(from_input, input: [255]) == refusal(2, "-: it isn't UTF-8 text")
     expect run_command(
-      "{from_input} --tolerance {each("1", "1e293")}",
+      with_option(from_input, "--tolerance", each("1", "1e293")),
       input: "time,x,y,z\n2027-03-01,1e308,0,0\n2027-03-02,-1e308,0,0",
     ).exit_code == 1
-    for mistake in [
-      "--center SAIL", "--tolerance 0", "--tolerance nan", "--tolerance inf", "--degree 0",
-      "--degree 33",
+    for (option, mistake) in [
+      ("--center", "SAIL"),
+      ("--tolerance", "0"),
+      ("--tolerance", "nan"),
+      ("--tolerance", "inf"),
+      ("--degree", "0"),
+      ("--degree", "33"),
     ] {
-      expect run_command("{fit_plan} a {mistake}").exit_code == 2
+      expect run_command(with_option("{fit_plan} a", option, mistake)).exit_code == 2
     }
 
     expect read_file_bytes("a") is none
@@ -145,7 +156,7 @@ test "a fit refuses a name with any kind of space at an end" with scenarios {
   with_tool(() => {
     for name in ["moon ", "moon\u{a0}", "\u{202f}moon", "moon\u{3000}"] {
       for option in ["--object", "--center"] {
-        outcome = run_command("{fit_plan} a {option} '{name}'")
+        outcome = run_command(with_option("{fit_plan} a", option, name))
         reason = if name == "moon " { "no spaces at its ends" } else { "an unusual space" }
         expect outcome.exit_code == 2 and outcome.stderr.contains(reason)
       }
@@ -161,7 +172,7 @@ test "a correction under a pasted name is refused" with scenarios {
     before = read_file_bytes("a")
     for name in ["sail\u{200b}", "\u{feff}sail", "solar\u{a0}cruiser"] {
       for option in ["--object", "--center"] {
-        expect run_command("{fit_update} a {option} '{name}'") == hidden_in(option)
+        expect run_command(with_option("{fit_update} a", option, name)) == hidden_in(option)
       }
     }
 
@@ -176,7 +187,7 @@ test "a fit says so for each kind of hidden character, anywhere in either name" 
     for code in hidden_ranges.flat_map(((first, last)) => [first, last]) {
       char = Char.of(code) else panic("that's a character")
       for name in ["{char}Moon", "Mo{char}on", "Moon{char}", "{char}"] {
-        expect run_command("{fit_plan} a {option} '{name}'") == hidden_in(option)
+        expect run_command(with_option("{fit_plan} a", option, name)) == hidden_in(option)
       }
     }
 
@@ -211,7 +222,7 @@ test "a file that already has such a name can still be used" with scenarios {
 test "a name may have accents and ordinary spaces, and only ASCII's case is ignored"
     with scenarios {
   with_tool(() => {
-    prepare(["{fit_plan} a --object Šteins --center 'Solar Cruiser'"])
+    prepare(["fit plan.csv --object Šteins --center 'Solar Cruiser' --tolerance 0.001 --into a"])
     expect output_of("position a ŠTEINS 'solar cruiser' 2027-03-01").ends_with(",1,2,3\n")
     for other in ["šteins", "S\u{30c}teins"] {
       outcome = run_command("position a {other} 'solar cruiser' 2027-03-01")
@@ -742,19 +753,19 @@ test "any table allows the velocity limit that it prints, and nothing below it" 
     var rows = "time,x,y,z,vx,vy,vz\n"
     for i, velocity in cells { rows.add("{minute}:0{i}Z,0,0,0,{velocity.join(",")}\n") }
 
-    loose = "--tolerance {digits}e{exponent - 6}"
+    fit_within = "fit - --object sail --center earth --tolerance {digits}e{exponent - 6} --into a"
     limit = "{digits}e{exponent - 12}".to_float() else panic("that's a number")
-    expect run_command("{fit_states} {limit.nextafter(0.0)} {loose}", input: rows)
+    expect run_command("{fit_within} --velocity-tolerance {limit.nextafter(0.0)}", input: rows)
       == velocity_too_fine("{limit}")
     expect read_file_bytes("a") is none
-    expect run_command("{fit_states} {limit} {loose}", input: rows).exit_code == 0
+    expect run_command("{fit_within} --velocity-tolerance {limit}", input: rows).exit_code == 0
   })
 }
 
 test "the summary has the largest error of each kind" with scenarios {
   with_tool(() => {
     rows = "time,x,y,z,vx,vy,vz\n{minute}:00Z,1,2,3,0,0,0\n{minute}:00.0001Z,1,2,3,0,0.3,-0.4\n"
-    expect run_command("{fit_states} 1 --tolerance 1e300", input: rows).stdout
+    expect run_command(with_option("{fit_states} 1", "--tolerance", "1e300"), input: rows).stdout
       .ends_with(" km and 0.5 km/s\n")
   })
 }
