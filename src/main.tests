@@ -517,6 +517,53 @@ test "an extract refuses a bad name, or the same body for both" with scenarios {
   })
 }
 
+fn given_twice(option: Str) -> CommandResult { refusal(2, "{option} was given twice (see --help)") }
+
+test "an extract of two objects is refused, and doesn't drop one" with scenarios {
+  with_tool(() => {
+    prepare_mission()
+    expect run_command("{extract_days} --object sail --object chaser --out b")
+      == given_twice("--object")
+    expect read_file_bytes("b") is none
+  })
+}
+
+test "every option of every command is refused if it's given twice" with scenarios {
+  with_tool(() => {
+    prepare(["{fit_plan} a"])
+    write_file("states.csv", coasting)
+    before = read_file_bytes("a")
+    range = "--from 2027-03-02 --to 2027-03-03"
+    tolerances = "--tolerance 0.001 --velocity-tolerance 1"
+    command = each(
+      "fit states.csv --object sail --center earth {tolerances} --degree 5 --into a",
+      "list a",
+      "position a sail earth {range} --step 3600",
+      "state a sail earth {range} --step 3600",
+      "merge a --into b",
+      "extract a {range} --object sail --center earth --out b",
+    )
+
+    // The help names the options, so a new one can't be left out.
+    words = command.words().list()
+    for line in output_of("{words[0]} --help").lines().filter(line => line.starts_with("  --")) {
+      option = line.trim().cut(' ').0
+      at = words.find(option) else panic("the command gives every option")
+      other = if option is "--from" | "--to" { "2027-03-02T12:00:00Z" } else { "10" }
+      for value in [words[at + 1], other] {
+        for again in ["{option} {value}", "{option}={value}"] {
+          expect run_command("{command} {again}") == given_twice(option)
+          expect run_command("{words[0]} {again} {words[1..].join(" ")}") == given_twice(option)
+        }
+      }
+    }
+
+    expect read_file_bytes("a") == before
+    expect read_file_bytes("b") is none and read_file_bytes("10") is none
+    prepare([command])
+  })
+}
+
 test "whatever fails, an extract is whole or isn't there" with scenarios {
   with_tool(() => {
     prepare(["{fit_plan} a"])
