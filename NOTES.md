@@ -19,6 +19,7 @@
 13. Every segment in an extract matches each name that I gave. A name may leave me with a missing link, but never with a position or a velocity that the whole file doesn't give.
 14. Without a name, an extract has the range's part of every segment, even one that's overridden.
 15. A merge of a file into itself is refused, by any path and beside any other run, so it never undoes a correction.
+16. No option that I supply is dropped without a word.
 
 ## Other rules
 - The tolerance is a straight-line distance, and not a limit on each axis.

@@ -40,6 +40,7 @@ sail: no position of sail from earth at 2027-03-16T00:00:00Z: missing link: sail
 
 - `fit` and `merge` add to the end of the `--into` file, and make it if it's missing. Where an object's segments overlap, the one added last wins. `extract` only makes a new file.
 - `--degree` sets the highest degree, which is 12 by default. A table named `-` is standard input.
+- An option that's given twice is refused, even with the same value.
 - Times are RFC 3339, to the microsecond. A date means the midnight that begins it, even after `--to`. A span includes both ends.
 - The exit code is 1 if there's no answer, as for a missing link, and 2 for a bad argument or file.
 
@@ -96,7 +97,7 @@ Every velocity comes back within that tolerance, measured as the length of the d
 
 ## What's proved
 
-The proofs cover the runs that don't panic or run out of memory. They take your options and your table as `sail` has read them. That reading is only tested, as are the disk and the digits and words that are printed. If you repeat an option, only its last value counts, here and in the program.
+The proofs cover the runs that don't panic or run out of memory. They take your options and your table as `sail` has read them. That reading is only tested, as are the disk and the digits and words that are printed.
 
 A body's *link* is its position from its center, as one segment gives it at one time. The link from the segment that was added last *wins*.
 
@@ -133,7 +134,7 @@ A body's *link* is its position from its center, as one segment gives it at one 
 **Extracts**
 - An extract's coefficients are copies, and it covers no time outside its range.
 - Without a name, the file that `extract` saves gives the same positions and velocities inside its range as the one that it read, to the last bit. It's only refused as empty if no segment reaches into the range.
-- With a name, every segment that's saved matches each name that you gave. That's proved for one `--object` and one `--center`, and doesn't hold if you repeat either with another name.
+- With a name, every segment that's saved matches each name that you gave.
 - Inside its range, an extract by name gives the same positions and velocities as the whole file, to the last bit, or else a missing link.
 - It keeps every winning link in the range that matches your names, except where that link gives way in a loop, and it never gives an answer from any other link. It's only refused as empty if there's no link to keep. The order of its segments, and that none is split, repeated or dropped without need, are only tested.
 

@@ -456,7 +456,7 @@ fn report(exit_code: u8, message: Str) -> u8 {
 }
 
 fn main() -> u8 {
-  command = cli.read<Command>("sail") catch e { return cli.report(e) }
+  command = cli.read<Command>("sail", reject_repeats: true) catch e { return cli.report(e) }
   run(command) catch e {
     return match e {
       Failure(:no_answer(message)) => report(1, message)
