@@ -88,6 +88,31 @@ test "a fit that's refused writes nothing" with scenarios {
   })
 }
 
+test "two ditto marks can't swallow a row, and a quoted note is still read" with scenarios {
+  with_tool(() => {
+    fit_input = "fit - --object sail --center earth --tolerance 0.001 --into a"
+    quoted = [
+      "time,x,y,z,note",
+      `2027-01-01,1024,0,0,"coast, with a 5"" boom"`,
+      `2027-01-03,1024,0,0,""""`,
+    ]
+    expect run_command(fit_input, input: quoted.join("\n"))
+      == CommandResult { stdout: "fitted 2 points with 1 piece; the largest error is 0 km\n" }
+
+    before = read_file_bytes("a")
+    dittos = [
+      "time,x,y,z,note",
+      "2027-01-01,1,0,0,coast",
+      `2027-01-02,1,0,0,"`,
+      `2027-01-03,5000,0,0,"`,
+      "2027-01-04,1,0,0,burn",
+    ]
+    expect run_command(fit_input, input: dittos.join("\n"))
+      == refusal(2, "-: line 3: a quoted cell can't have a line break")
+    expect read_file_bytes("a") == before
+  })
+}
+
 test "too fine a tolerance can't override a good orbit" with scenarios {
   with_tool(() => {
     start = Time.read("2027-01-01") else panic("that's a date")
