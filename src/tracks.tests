@@ -58,3 +58,78 @@ test "velocities that are asked for need their columns" {
   expect complaint(first_lines, with_velocities: true)
     == "vx: there's no column with this name, on line 2"
 }
+
+table Mark | text: Str {
+  quote    | "\""
+  comma    | ","
+  letter   | "a"
+  lf       | "\n"
+  cr       | "\r"
+  crlf     | "\r\n"
+}
+
+type Notes = List<List<Mark>> where 3 <= it.size <= 9
+
+fn text_of(marks: [Mark]) -> Text { marks.map(mark => mark.text).join("") }
+
+// The first row is the header, and row i has x = i.
+fn row_with(i: Int, column: Int, note: Str) -> Text {
+  var cells: List<Text> = ["time", "x", "y", "z"]
+  if i > 0 { cells = ["1970-01-0{i}", "{i}", "0", "0"] }
+  cells.insert(column, note)
+  cells.join(",")
+}
+
+fn check_every_row_is_read(notes: [Text], column: Int, ending: Str) {
+  rows = List.filled_by(notes.size, i => row_with(i, column, notes[i]))
+  track = parse(rows.join(ending)) catch _ { return }
+  expect track.points.map(point => point.position.x)
+    == List.filled_by(notes.size - 1, i => F64(i + 1))
+}
+
+test "whatever its notes are, a table gives a point for every row, or is refused" (notes: Notes) {
+  check_every_row_is_read(notes.map(text_of), each(0, 2, 4), each("\n", "\r\n"))
+}
+
+test "so does every table of five rows with stray quotes" {
+  choices: List<Text> = ["a", `"`, `""`, `"a`, `a"`]
+  notes = List.filled_by(5, _ => each(choices))
+  for column in [0, 2, 4] { check_every_row_is_read(notes, column, "\n") }
+}
+
+test "quoted notes are refused just if one has a line break, at the line where its row begins" (
+  notes: Notes,
+) {
+  (column, ending, blank_lines) = (each(0, 2, 4), each("\n", "\r\n"), each(0, 1))
+  var text: Text = each("", "\u{feff}")
+  for i, note in notes {
+    row = row_with(i, column, "\"{text_of(note).replace(`"`, `""`)}\"")
+    text.add("{ending.repeat(blank_lines)}{row}{ending}")
+  }
+
+  if notes.find_where(note => note.any(mark => mark is :lf | :cr | :crlf)) is some(i) {
+    expect complaint(text) == line_break_in((i + 1) * (blank_lines + 1))
+  } else {
+    expect parse(text).points.size == notes.size - 1
+  }
+}
+
+fn line_break_in(line: Int) -> Text { "line {line}: a quoted cell can't have a line break" }
+
+test "a line break is reported before the faults that follow from it" {
+  expect complaint("time,x,y,\"z\n\"\n1970-01-02,1,2,3\n1970-01-03,1,2,3") == line_break_in(1)
+  rest = each(
+    "1,2,\"3\n\"",
+    "1,2,\"\n1970-01-04,1,2,\"",
+    "1,2,\"\n1970-01-04,1,\",3",
+    "1,2,\"\n1970-01-04,1,2,3\n1970-01-05,1,2,\"3\"",
+  )
+  expect complaint("{first_lines}1970-01-03,{rest}\n") == line_break_in(3)
+}
+
+test "a stray quote that makes no cell is reported as that" {
+  expect complaint("{first_lines}1970-01-03,1,2,\"\n1970-01-04,1,2,3\n")
+    == "a quote isn't closed, on line 3"
+  expect complaint("{first_lines}1970-01-03,1,2,3\"\n1970-01-04,1,2,3\"\n")
+    .starts_with("an unquoted cell contains a quote, on line 3")
+}
