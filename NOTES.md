@@ -19,13 +19,14 @@
 13. Every segment in an extract matches each name that I gave. A name may leave me with a missing link, but never with a position or a velocity that the whole file doesn't give.
 14. Without a name, an extract has the range's part of every segment, even one that's overridden.
 15. A merge of a file into itself is refused, by any path and beside any other run, so it never undoes a correction.
-16. No option that I supply is dropped without a word.
+16. No row or option that I supply is dropped without a word.
 
 ## Other rules
 - The tolerance is a straight-line distance, and not a limit on each axis.
 - A table's smallest tolerances are worked out in decimal, so a coordinate of 1124.9 allows 1.1249e-12. Tables and tolerances are first read as 64-bit numbers, so digits past the 15th may be rounded.
 - If both tolerances are too fine, `fit` reports `--tolerance`.
 - A table needs at least two rows, with rising times. Its columns may come in any order, and others are ignored, but no two may have the same name.
+- In a cell, a lone CR counts as a line break, but Unicode's other line separators don't. A line break is reported before a table's bad values, even those on earlier lines.
 - A segment covers all the time from its table's first row to its last. To leave a hole uncovered, fit the two sides separately.
 - `fit` warns when it estimates that the path may be off by over ten tolerances between two points.
 - Between two rows, the path follows the positions alone if they give a surer estimate, and agree with both rows' velocities. So rounded velocities don't spoil a path that's already pinned down.

@@ -88,6 +88,7 @@ Every velocity comes back within that tolerance, measured as the length of the d
 
 - Every day has 86,400 seconds, and a leap second is refused. Tabulate a path across one in a uniform scale, such as TDB.
 - All tables are in kilometers and km/s, on one set of axes. A file records neither, so `sail` can't check that.
+- No cell of a table may have a line break, even in the header or an ignored column, since two stray quotes, such as ditto marks, would swallow the rows between them. `fit` refuses such a table with exit code 2, and gives the line where that row begins.
 - The tolerance binds only at the supplied points. Between them, `fit` follows an estimate from the nearby points and any velocities that it fits, and warns if they seem too sparse, noisy or at odds. That's only a guess, which can miss a maneuver or greatly understate it, so fit the two sides of a maneuver separately. A fit that gets a warning is still saved, and exits with 0.
 - The smallest tolerance that a table allows is the largest absolute value of any x, y or z in it, divided by 10^15. `fit` refuses a finer one with exit code 1, and gives that number. So it does for a velocity tolerance below the largest absolute vx, vy or vz, divided by 10^12.
 - Velocities may jump at a join between two pieces, and at an override's edge. They're only bound at rows that were fitted with a velocity tolerance.

@@ -77,6 +77,7 @@ pub fn Track.largest_rate(self) -> F64 {
 
 pub type BadTable =
   | too_few_points
+  | line_break(line: Int)
   | out_of_order(line: Int)
   | not_finite(line: Int)
   | velocity_not_finite(line: Int)
@@ -85,6 +86,7 @@ pub BadTable is Shown {
   fn text(self) -> Text {
     match self {
       :too_few_points => "a path needs at least two points"
+      :line_break(line) => "line {line}: a quoted cell can't have a line break"
       :out_of_order(line) => "line {line}: the time has to be later than the one before"
       :not_finite(line) => "line {line}: x, y and z have to be finite"
       :velocity_not_finite(line) => "line {line}: vx, vy and vz have to be finite"
@@ -100,9 +102,29 @@ data StateRow { time: Time, x: F64, y: F64, z: F64, vx: F64, vy: F64, vz: F64 }
 Row is csv.Csv
 StateRow is csv.Csv
 
+// Two stray quotes make one cell of all the rows between them, and that looks just like a long
+// note. This returns the line where the first row with a line break in a cell begins, even if it's
+// the header or has other faults.
+fn row_with_line_break(text: Str) -> Int? {
+  if not text.has('"') { return none }
+
+  var reader = csv.reader(text, ',')
+  loop {
+    // A row only has a fault on a later line than its first if a cell has run on to there.
+    has_row = reader.next() catch e {
+      return if e.line > reader.line { reader.line } else { none }
+    }
+
+    if not has_row { return none }
+    if reader.row.any(cell => cell.has('\n') or cell.has('\r')) { return reader.line }
+  }
+}
+
 // Reads CSV with the columns time, x, y and z, in any order, and vx, vy and vz if they're asked
 // for. Other columns are ignored.
 pub fn parse(text: Str, with_velocities: Bool = false) -> Track {
+  if row_with_line_break(text) is some(line) { fail BadTable.line_break(line) }
+
   var reader = csv.named_reader(text, ','), points = List<Point>(), velocities = List<Vector>()
   reader.rename_columns(name => name.trim().lower_ascii())
   while reader.next() {
