@@ -2,6 +2,7 @@
 """A range takes about as long from many segments as from one, and has the right rows."""
 import os
 import pathlib
+import random
 import resource
 import struct
 import subprocess
@@ -30,8 +31,23 @@ def save(segments):
     pathlib.Path("m.seg").write_bytes(contents + struct.pack("<I", zlib.crc32(contents)))
 
 
-def seconds_for(command, body, center, x_at, minutes, limit):
+def plain_xs(segments, body, center):
+    """A plain model, which has the x at each hour and then the x until the next."""
+    links = {}
+    for name, above, first, last, x in segments:
+        if name in (body, center, "moon"):
+            links.setdefault(name, [None] * (2 * END + 1))[2 * first:2 * last + 1] = \
+                [(above, x)] * (2 * (last - first) + 1)
+
+    def from_top(name, slot):
+        return links[name][slot][1] + from_top(links[name][slot][0], slot) if name in links else 0
+
+    return [from_top(body, slot) - from_top(center, slot) for slot in range(2 * END + 1)]
+
+
+def seconds_for(command, segments, body, center, minutes, limit):
     """Checks a row every so many minutes, and returns the processor time that they took."""
+    save(segments)
     before = sum(os.times()[2:4])
     with open("rows", "w") as rows:
         subprocess.run(
@@ -41,31 +57,48 @@ def seconds_for(command, body, center, x_at, minutes, limit):
     seconds = sum(os.times()[2:4]) - before
 
     zeros = ",0" * (2 if command == "position" else 5)
-    hours = [f"{x_at(hour)}{zeros}\n" for hour in range(END + 1)]
+    expected = [f"{x}{zeros}\n" for x in plain_xs(segments, body, center)]
     with open("rows") as rows:
         next(rows)
         for minute, row in zip(range(0, END * 60 + 1, minutes), rows, strict=True):
-            assert row[21:] == hours[minute // 60], row
+            assert row[21:] == expected[minute // 60 * 2 + (minute % 60 > 0)], row
     return seconds
 
 
-def check(minutes, cases):
-    for command in "position", "state":
-        save([("sail", "earth", 0, END, 1)])
-        limit = 2 + round(6 * seconds_for(command, "sail", "earth", lambda hour: 1, minutes, 60))
-        for title, segments, *question in cases:
-            print(f"{command} of {title}, within {limit} s", flush=True)
-            save(segments)
-            seconds_for(command, *question, minutes, limit)
+def check(command, minutes, cases):
+    limit = 2 + round(6 * seconds_for(command, [plan], "sail", "earth", minutes, 60))
+    for title, *question in cases:
+        print(f"{command} of {title}, within {limit} s", flush=True)
+        seconds_for(command, *question, minutes, limit)
 
 
+plan = "sail", "earth", 0, END, 1
 daily = [("earth", "sun", 0, END, 10_000)]
 for day in range(1095):
     daily += [("sail", "sun", day * DAY, END, day), ("chaser", "sun", day * DAY, END, -day)]
 hourly = [("sail", "earth", hour, hour + 1, hour) for hour in range(END)]
+for command in "position", "state":
+    check(command, 1, [
+        ("one segment among daily predictions", daily, "earth", "sun"),
+        ("daily predictions", daily, "sail", "earth"),
+        ("hourly segments", hourly, "sail", "earth"),
+    ])
 
-check(1, [
-    ("one segment among daily predictions", daily, "earth", "sun", lambda hour: 10_000),
-    ("daily predictions", daily, "sail", "earth", lambda hour: min(hour // DAY, 1094) - 10_000),
-    ("hourly segments", hourly, "sail", "earth", lambda hour: min(hour, END - 1)),
-])
+# However the segments lie, and whoever they're for, a row only pays for those that it needs.
+draw = random.Random(1)
+nested = [("sail", "earth", hour, END - hour, hour) for hour in range(0, END // 2, 4)]
+scattered = [plan, ("moon", "earth", 0, END, 100_000)]
+for x in range(20_000):
+    first = draw.randrange(END)
+    last = min(END, first + draw.randint(1, 2 ** draw.randrange(13)))
+    scattered.append((*draw.choice([("sail", "earth"), ("sail", "moon"), ("moon", "earth")]), first, last, x))
+others = [(f"satellite {i}", "earth", draw.randrange(DAY), END - draw.randrange(DAY), i) for i in range(20_000)]
+for command in "position", "state":
+    check(command, 5, [(title, segments, "sail", "earth") for title, segments in [
+        ("hourly segments in any order", draw.sample(hourly, END)),
+        ("hourly corrections to many plans", [plan] * 500 + hourly[::2]),
+        ("ever shorter segments", nested),
+        ("ever longer segments", nested[::-1]),
+        ("segments of any length and center", scattered),
+        ("one segment among many bodies", others[:10_000] + [plan] + others[10_000:]),
+    ]])
