@@ -119,6 +119,7 @@ A body's *link* is its position from its center, as one segment gives it at one 
 - Otherwise a body has a link at just the times that its segments cover. No segment or stored polynomial is ever evaluated outside its span.
 - A position is the sum of the winning links from the object up to the first body that it shares with the center, less those from the center up to that body. The sum is rounded as 64-bit numbers are.
 - Whenever those links exist, that position is given, unless it overflows. No other link is needed.
+- `position` and `state` find their links through an index, which gives the same answers as looking at every segment, to the last bit. Its speed is only tested.
 - A link is reported missing just when the two bodies lead to no common body. Following links never hangs.
 - Once it has read its file, `position` prints just when every time has a position, and all that it prints is a table made from those, in order.
 - When a missing-link message says that a body's link ends or starts, the body has no link at the time that you asked for, and those are its nearest links before and after. Which bodies the message names is only tested.
@@ -150,4 +151,4 @@ A body's *link* is its position from its center, as one segment gives it at one 
 
 ## Speed
 
-A million points of a low orbit, in 58 MB of CSV, are fitted to a meter in about 8 seconds, and take 5 MB. Looking up 20,000 positions in that file takes a tenth of a second, and a range of 2,000,000 states takes about 2 seconds and 320 MB of memory. Fitting a million points with their velocities takes about 15 seconds. Extracting by name from 100,000 segments that lie end to end takes up to 3 seconds. Where thousands overlap with different ends, its time grows with their square: 2 seconds for 5,000, and 40 for 20,000. Tables and files are held in memory.
+A million points of a low orbit, in 58 MB of CSV, are fitted to a meter in about 8 seconds, and take 5 MB. Looking up 20,000 positions in that file takes a tenth of a second, and a range of 2,000,000 states takes about 2 seconds and 320 MB of memory. A range takes about as long from tens of thousands of segments as from one, however they overlap. Fitting a million points with their velocities takes about 15 seconds. Extracting by name from 100,000 segments that lie end to end takes up to 3 seconds. Where thousands overlap with different ends, its time grows with their square: 2 seconds for 5,000, and 40 for 20,000. Tables and files are held in memory.

@@ -1,6 +1,6 @@
 // Finds one body's position and velocity from another by chaining links. Time only matters in
 // `links_at`, so two files that have the same links at a time give the same answers then.
-part proofs/chains, proofs/loops
+part proofs/agreement, proofs/chains, proofs/loops
 
 import vectors { Vec3 }
 import ./bodies { Body }
@@ -69,7 +69,7 @@ fn climb(links: [Link], start: Body) -> List<Link> {
   claim is_whole_chain(links, start, result)
   claim terminates
 
-  var chain = List<Link>(), body = start, visited = Set<Text>()
+  var chain = List<Link>(), body = start, visited = List<Text>()
   while newest(links, body) is some(link) {
     invariant is_chain(links, start, chain) and body == body_after(start, chain, chain.size)
     invariant every name in visited {
@@ -79,7 +79,7 @@ fn climb(links: [Link], start: Body) -> List<Link> {
     invariant not visited.has(body.name)
     decreases links.count(other => not visited.has(other.object.name))
 
-    visited.add(body.name)
+    visited.push(body.name)
     if visited.has(link.center.name) { break }
     body = link.center
     chain.push(link)
@@ -132,7 +132,7 @@ pub spec fn has_top(links: [Link], start: Body) -> Bool {
 }
 
 // Where a body's newest link comes in the order that they were added, or -1 if it has none.
-fn rank(links: [Link], body: Body) -> Int {
+pub fn rank(links: [Link], body: Body) -> Int {
   links.find_last_where(link => link.object == body) else -1
 }
 
@@ -178,6 +178,18 @@ pub fn without_loops(take links: List<Link>, object: Body, center: Body) -> List
   claim every body: Body {
     identical(newest(result, body), newest(old links, body))
       or (newest(result, body) is none and is_overridden(old links, body))
+  }
+
+  // The links that are dropped are just those of the loops above these two.
+  claim every body: Body {
+    identical(
+      newest(result, body),
+      if body == oldest_in_loop(old links, object) or body == oldest_in_loop(old links, center) {
+        none
+      } else {
+        newest(old links, body)
+      },
+    )
   }
 
   above_object = oldest_in_loop(links, object)
@@ -279,7 +291,7 @@ fn total_offset(chain: [Link]) -> Vector {
 
 pub type Answer = found(Vector) | missing_link(object_top: Body, center_top: Body) | too_far
 
-fn answer_from(take links: List<Link>, object: Body, center: Body) -> Answer {
+pub fn answer_from(take links: List<Link>, object: Body, center: Body) -> Answer {
   match route(without_loops(links, object, center), object, center) {
     :joined(up, down) => {
       offset = total_offset(up) - total_offset(down)
@@ -300,6 +312,7 @@ pub spec fn is_sum_of_links(links: [Link], object: Body, center: Body, offset: V
   }
 }
 
+// This and `state` say what a file's answers are. The commands get the same from an Index, sooner.
 pub fn position(segments: [Segment], query: Query) -> Answer {
   spec links = without_loops(links_at(segments, query.at), query.object, query.center)
 
@@ -364,6 +377,16 @@ fn total_velocity(chain: [Link]) -> Vector {
 
 pub data State { time: Time, position: Vector, velocity: Vector }
 
+pub fn state_from(take links: List<Link>, query: Query) -> State? {
+  winners = without_loops(links, query.object, query.center)
+  :joined(rising, falling) = route(winners, query.object, query.center) else return none
+  offset = total_offset(rising) - total_offset(falling)
+  velocity = total_velocity(rising) - total_velocity(falling)
+  if not offset.is_finite() or not velocity.is_finite() { return none }
+
+  State { time: query.at, position: offset, velocity }
+}
+
 // Returns none if there's no position, or if the velocity is too large for 64-bit numbers.
 pub fn state(segments: [Segment], query: Query) -> State? {
   spec links = without_loops(links_at(segments, query.at), query.object, query.center)
@@ -391,13 +414,7 @@ pub fn state(segments: [Segment], query: Query) -> State? {
 
   claim terminates
 
-  winners = without_loops(links_at(segments, query.at), query.object, query.center)
-  :joined(rising, falling) = route(winners, query.object, query.center) else return none
-  offset = total_offset(rising) - total_offset(falling)
-  velocity = total_velocity(rising) - total_velocity(falling)
-  if not offset.is_finite() or not velocity.is_finite() { return none }
-
-  State { time: query.at, position: offset, velocity }
+  state_from(links_at(segments, query.at), query)
 }
 
 // The segment added last gives its object's velocity too, so a fit's velocities come back.

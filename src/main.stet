@@ -6,6 +6,7 @@ import ./bodies { Body, NewName }
 import ./chains { Query, State }
 import ./fitting { Limits, Tolerance, VelocityTolerance }
 import ./gaps
+import ./indexes { Index }
 import ./least_squares { Degree }
 import ./pieces { Vector }
 import ./ranges { Range }
@@ -241,17 +242,18 @@ fn fit(points: cli.FileOrDash, options: Fit) {
   io.write_stdout(reports.fit_summary(track, segment))
 }
 
-fn locate(segments: [Segment], query: Query) -> Vector {
-  claim if chains.position(segments, query) is :found(position) {
+fn locate(index: Index, query: Query) -> Vector {
+  proved require index.span.has(query.at)
+  claim if chains.position(index.segments, query) is :found(position) {
     succeeds and identical(result, position)
   } else {
     fails
   }
 
-  reason = match chains.position(segments, query) {
+  reason = match index.position(query) {
     :found(position) => return position
     :missing_link(object_top, center_top) =>
-      "missing link: {gaps.describe(segments, query, object_top, center_top)}"
+      "missing link: {gaps.describe(index.segments, query, object_top, center_top)}"
     :too_far => "it's too large for 64-bit numbers"
   }
 
@@ -262,6 +264,8 @@ fn locate(segments: [Segment], query: Query) -> Vector {
 
 // Prints nothing unless every time has a position, so that a table is never quietly incomplete.
 fn print_positions(segments: [Segment], object: Body, center: Body, times: [Time]) {
+  proved require not times.is_empty()
+
   // The table has a row for each time, in order, with the position at that time.
   claim before io.write_stdout(text) {
     last reports.points_csv returned rows and text == rows.bytes
@@ -280,31 +284,35 @@ fn print_positions(segments: [Segment], object: Body, center: Body, times: [Time
   claim if succeeds { io.write_stdout returned _ }
 
   // The table is written whenever every time has a position, and it's all that's printed.
-  claim if times.all(at => chains.position(segments, Query { object, center, at }) is :found(_)) {
+  claim if (every at in times {
+    chains.position(segments, Query { object, center, at }) returns :found(_)
+  }) {
     io.write_stdout.calls.size == 1
   }
 
   claim never uses Stdout except [io.write_stdout]
 
+  index = Index.of(segments, Span.around(times))
   points = times.map(at => tracks.Point {
     time: at,
-    position: locate(segments, Query { object, center, at }),
+    position: locate(index, Query { object, center, at }),
   })
 
   io.write_stdout(reports.points_csv(points))
 }
 
-fn state_at(segments: [Segment], query: Query) -> State {
-  claim if chains.state(segments, query) is some(state) {
+fn state_at(index: Index, query: Query) -> State {
+  proved require index.span.has(query.at)
+  claim if chains.state(index.segments, query) is some(state) {
     succeeds and identical(result, state)
   } else {
     fails
   }
 
-  if chains.state(segments, query) is some(state) { return state }
+  if index.state(query) is some(state) { return state }
 
   // Where there's no position, this fails just as that command does.
-  _ = locate(segments, query)
+  _ = locate(index, query)
   reason = "it's too large for 64-bit numbers"
   fail Failure.no_answer(
     "no velocity of {query.object} from {query.center} at {query.at}: {reason}"
@@ -312,6 +320,8 @@ fn state_at(segments: [Segment], query: Query) -> State {
 }
 
 fn print_states(segments: [Segment], object: Body, center: Body, times: [Time]) {
+  proved require not times.is_empty()
+
   // The table has a row for each time, in order, with the state at that time.
   claim before io.write_stdout(text) {
     last reports.states_csv returned rows and text == rows.bytes
@@ -332,7 +342,8 @@ fn print_states(segments: [Segment], object: Body, center: Body, times: [Time]) 
 
   claim never uses Stdout except [io.write_stdout]
 
-  states = times.map(at => state_at(segments, Query { object, center, at }))
+  index = Index.of(segments, Span.around(times))
+  states = times.map(at => state_at(index, Query { object, center, at }))
   io.write_stdout(reports.states_csv(states))
 }
 

@@ -154,14 +154,14 @@ test "a table's largest coordinate sets its smallest tolerance" with scenarios {
 // Numbers of up to 15 digits all differ as 64-bit numbers.
 type Digits = Int where 1 <= it <= 999_999_999_999_999
 type Exponent = Int where -290 <= it <= 290
-type Index = Int where 0 <= it <= 2
+type Place = Int where 0 <= it <= 2
 
 test "any table allows the limit that it prints, and nothing below it" (
   digits: Digits,
   exponent: Exponent,
   is_negative: Bool,
-  row: Index,
-  column: Index,
+  row: Place,
+  column: Place,
 ) with scenarios {
   with_tool(() => {
     var cells = List.filled(3, List.filled(3, "{digits / 2}e{exponent}"))
@@ -816,8 +816,8 @@ test "any table allows the velocity limit that it prints, and nothing below it" 
   digits: Digits,
   exponent: Exponent,
   is_negative: Bool,
-  row: Index,
-  column: Index,
+  row: Place,
+  column: Place,
 ) with scenarios {
   with_tool(() => {
     var cells = List.filled(3, List.filled(3, "{digits / 2}e{exponent}"))

@@ -54,6 +54,14 @@ pub data Span { start: Time, end: Time } where start <= end
 
 pub fn Span.has(self, at: Time) -> Bool { @start <= at <= @end }
 
+pub fn Span.around(times: [Time]) -> Span {
+  require not times.is_empty()
+  claim every at in times { result.has(at) }
+
+  (some(start), some(end)) = (times.min(), times.max()) else panic("there are times")
+  Span { start, end }
+}
+
 pub fn Span.overlap(self, other: Span) -> Span? {
   // The overlap has just the times that both have.
   claim every at: Time {

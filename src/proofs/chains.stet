@@ -66,6 +66,35 @@ proof fn leads_on_to_top(links: [Link], start: Body, whole: [Link], chain: [Link
   chains_agree(links, start, whole, chain, min(whole.size, chain.size))
 }
 
+// Of two bodies that `start` leads to, one leads to the other.
+proof fn one_is_above(links: [Link], start: Body, a: Body, b: Body) {
+  require leads_to(links, start, a), leads_to(links, start, b)
+  claim leads_to(links, a, b) or leads_to(links, b, a)
+
+  prove every short: List<Link> {
+    every long: List<Link> {
+      if is_chain(links, start, short)
+          and is_chain(links, start, long)
+          and short.size <= long.size {
+        leads_to(links, end_of(start, short), end_of(start, long))
+      }
+    }
+  } by {
+    chains_agree(links, start, short, long, short.size)
+    prove is_chain(links, end_of(start, short), long[short.size..])
+      and end_of(end_of(start, short), long[short.size..]) == end_of(start, long)
+  }
+}
+
+proof fn top_is_unique(links: [Link], start: Body, top: Body) {
+  require is_top(links, start, top)
+  claim every body: Body {
+    if is_top(links, start, body) { body == top }
+  } by {
+    if is_top(links, start, body) { one_is_above(links, start, top, body) }
+  }
+}
+
 // No loop is above a body that has a top.
 proof fn no_way_back(links: [Link], start: Body, chain: [Link], out: [Link], back: [Link]) {
   spec near = end_of(start, chain)

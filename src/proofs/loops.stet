@@ -42,24 +42,11 @@ pub proof fn overridden_link_is_found(links: [Link], link: Link, start: Body) {
   require start == link.object or start == link.center
   claim oldest_in_loop(links, start) == link.object
 
-  prove every ring: List<Link> {
-    if is_loop(links, ring)
-        and has_link_of(ring, link.object)
-        and every other in ring { rank(links, link.object) <= rank(links, other.object) } {
-      oldest_in_loop(links, start) == link.object
-    }
-  } by {
-    stays_in_loop(links, ring, link.object, [link])
-    loop_has_every_body(links, ring, start)
-    prove not has_top(links, start)
-    if oldest_in_loop(links, start) is some(oldest) {
-      loop_has_every_body(links, ring, oldest)
-      oldest_leads_to_newer(links, oldest, link.object)
+  prove is_chain(links, link.object, []) and leads_to(links, link.object, link.object)
+  prove is_chain(links, link.object, [link]) and leads_to(links, link.object, link.center)
 
-      // Neither link is newer than the other, so they're the same one.
-      prove rank(links, oldest) == rank(links, link.object)
-    }
-  }
+  loop_leads_back(links, link.object, link.center)
+  overridden_body_is_found(links, start, link.object)
 }
 
 proof fn oldest_leads_to_newer(links: [Link], oldest: Body, body: Body) {
@@ -70,6 +57,50 @@ proof fn oldest_leads_to_newer(links: [Link], oldest: Body, body: Body) {
     if is_loop(links, ring) and has_link_of(ring, oldest) { has_link_of(ring, body) }
   } by {
     loop_has_every_body(links, ring, oldest)
+  }
+}
+
+// Whatever a body in a loop leads to has a link, and leads back to it.
+proof fn loop_leads_back(links: [Link], start: Body, body: Body) {
+  require is_overridden(links, start), leads_to(links, start, body)
+  claim leads_to(links, body, start) and newest(links, body) is not none
+
+  prove every ring: List<Link> {
+    if is_loop(links, ring) and has_link_of(ring, start) {
+      leads_to(links, body, start) and newest(links, body) is not none
+    }
+  } by {
+    loop_has_every_body(links, ring, start)
+    loop_has_every_body(links, ring, body)
+  }
+}
+
+// A link that gives way is found from anywhere below it.
+proof fn overridden_body_is_found(links: [Link], start: Body, body: Body) {
+  require leads_to(links, start, body), is_overridden(links, body)
+  claim oldest_in_loop(links, start) == body
+
+  prove every top: Body {
+    if is_top(links, start, top) { false }
+  } by {
+    one_is_above(links, start, body, top)
+    prove leads_to(links, body, top)
+    loop_leads_back(links, body, top)
+  }
+
+  if oldest_in_loop(links, start) is some(oldest) {
+    one_is_above(links, start, body, oldest)
+    if leads_to(links, body, oldest) {
+      loop_leads_back(links, body, oldest)
+    } else {
+      loop_leads_back(links, oldest, body)
+    }
+
+    oldest_leads_to_newer(links, oldest, body)
+    oldest_leads_to_newer(links, body, oldest)
+
+    // Neither link is newer than the other, so they're the same one.
+    prove rank(links, oldest) == rank(links, body)
   }
 }
 
