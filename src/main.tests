@@ -483,6 +483,24 @@ fn prepare_mission() {
   fit_still("sail", "sun", 4, 6, 1024)
 }
 
+test "a refusal says which link gives way in a loop" with scenarios {
+  with_tool(() => {
+    fit_still("earth", "sun", 1, 3, 1024)
+    fit_still("earth", "moon", 1, 3, -4096)
+    fit_still("moon", "earth", 1, 3, 4096)
+    no_position = "no position of earth from sun at 2027-01-02T00:00:00Z"
+    reason = "nothing joins earth to sun; earth -> moon gives way in a loop"
+    expect run_command("{each("position", "state")} a earth sun 2027-01-02")
+      == refusal(1, "{no_position}: missing link: {reason}")
+    expect output_of("list a").lines() == [
+      "#  object  center  start                 end                   pieces",
+      "1  earth   sun     2027-01-01T00:00:00Z  2027-01-03T00:00:00Z       1",
+      "2  earth   moon    2027-01-01T00:00:00Z  2027-01-03T00:00:00Z       1",
+      "3  moon    earth   2027-01-01T00:00:00Z  2027-01-03T00:00:00Z       1",
+    ]
+  })
+}
+
 test "an extract takes one object, one center or both" with scenarios {
   with_tool(() => {
     prepare_mission()
