@@ -45,6 +45,22 @@ test "bodies that are unknown, or never joined" {
     == "nothing joins earth to mars; earth -> sun (ends 02)"
 }
 
+test "links that give way in loops come last, the first body's first" {
+  loops = [
+    still_segment("earth", "moon", 0, day, 0.0),
+    still_segment("moon", "earth", 0, day, 0.0),
+    still_segment("mars", "phobos", 0, day, 0.0),
+    still_segment("phobos", "mars", 0, day, 0.0),
+    still_segment("sail", "comet", 2 * day, 3 * day, 0.0),
+  ]
+  (earth, mars) = ("earth -> moon gives way in a loop", "mars -> phobos gives way in a loop")
+  expect missing(loops, "moon", "mars", 0) == "nothing joins earth to mars; {earth}; {mars}"
+  expect missing(loops, "phobos", "earth", 0) == "nothing joins mars to earth; {mars}; {earth}"
+  expect missing(loops, "earth", "sail", 0)
+    == "nothing joins earth to sail; sail -> comet (starts 03); {earth}"
+  expect missing(loops, "earth", "venus", 0) == "no segment mentions venus"
+}
+
 // The center of the last segment that covers a body at a tick.
 fn center_at(segments: [Segment], name: Str, tick: Int) -> Text? {
   var center: Text? = none
@@ -95,6 +111,22 @@ fn is_mended_by(segments: [Segment], query: Query, names: [Text]) -> Bool {
   })
 }
 
+// A plain model of a link that gives way: newer winning segments lead from its center back to it.
+fn gives_way(segments: [Segment], body: Body, at: Time) -> Bool {
+  own = winner_at(segments, body, at) else return false
+  var reached = own
+  for _ in segments {
+    reached = winner_at(segments, segments[reached].center, at) else return false
+    if reached <= own { return reached == own }
+  }
+
+  false
+}
+
+fn winner_at(segments: [Segment], body: Body, at: Time) -> Int? {
+  segments.find_last_where(segment => segment.object == body and segment.span.has(at))
+}
+
 fn check_message(segments: [Segment], query: Query) {
   :missing_link(object_top, center_top) = position(segments, query) else return
   message = describe(segments, query, object_top, center_top)
@@ -106,10 +138,19 @@ fn check_message(segments: [Segment], query: Query) {
 
   var parts = message.split_text("; ").map(part => Text(part))
   is_unjoined = parts[0] == "nothing joins {object_top} to {center_top}"
-  if is_unjoined { parts.remove(0) }
-
-  // Each link that's named is missing then, and has the nearest times that it isn't.
   tick = Int(query.at)
+  if is_unjoined {
+    parts.remove(0)
+
+    // If a chain stops at a body that the file covers then, the message ends by saying why.
+    for top in [center_top, object_top] {
+      center = center_at(segments, top.name, tick) else continue
+      expect gives_way(segments, top, query.at)
+      expect parts.pop() == "{top} -> {center} gives way in a loop"
+    }
+  }
+
+  // Each other link that's named is missing then, and has the nearest times that it isn't.
   named = parts.map(part => Text(part.cut(' ').0))
   for i, name in named {
     expect center_at(segments, name, tick) is none and named.find(name) == i
