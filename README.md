@@ -94,7 +94,7 @@ Every velocity comes back within that tolerance, measured as the length of the d
 - Velocities may jump at a join between two pieces, and at an override's edge. They're only bound at rows that were fitted with a velocity tolerance.
 - Names ignore only the case of ASCII letters. "Šteins" and "šteins" are two bodies, and so are two encodings of an accent.
 - `fit` refuses, with exit code 2, an object or a center that has an invisible character (Unicode's Default_Ignorable_Code_Point) or any space other than U+0020. Files that already have such names can still be listed, merged, extracted and queried by those names.
-- Where links form a loop, as when one segment has the Moon from the Earth and another the Earth from the Moon, the oldest of them gives way.
+- Where links form a loop, as when one segment has the Moon from the Earth and another the Earth from the Moon, the oldest of them gives way. If nothing then joins two bodies, the refusal ends with that link, as in `nothing joins earth to sun; earth -> moon gives way in a loop`.
 
 ## What's proved
 
@@ -145,7 +145,7 @@ A body's *link* is its position from its center, as one segment gives it at one 
 - The arithmetic: evaluating a polynomial and its rate of change, measuring a distance, and accuracy between the supplied points. The tolerances' proofs take the first two as they are.
 - Reading the command line, tables, names and times, passing them to the right command, all that's printed, and the exit codes.
 - That an extract with nothing to take makes no file.
-- That a missing-link message names just the links that it would take to get a position, or else where the two chains stop.
+- That a missing-link message names just the links that it would take to get a position, or else where the two chains stop and any link that gives way there.
 - That a crash, a failing disk or a second run loses nothing, and that a file is never merged into itself.
 - That the proofs' layout, in src/layout.stet, is the one in FORMAT.md, and that a file which another program lays out differently is read correctly. A file's structure is checked on every read.
 

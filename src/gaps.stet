@@ -1,6 +1,6 @@
 // Says which link is missing when there's no position, and when the file does have that link.
 import ./bodies { Body }
-import ./chains { Link, Query, link_at, route, without_loops }
+import ./chains { Link, Query, link_at, links_at, newest, route, without_loops }
 import ./segments { Segment }
 import ./times { Time }
 
@@ -98,5 +98,12 @@ pub fn describe(segments: [Segment], query: Query, object_top: Body, center_top:
 
   var gaps = [object_top, center_top].filter_map(top => describe_gap(segments, top, query.at))
   gaps.insert(0, "nothing joins {object_top} to {center_top}")
+
+  // A chain only stops at a body that has a link if that link gives way.
+  links = links_at(segments, query.at)
+  for top in [object_top, center_top] {
+    if newest(links, top) is some(link) { gaps.push("{top} -> {link.center} gives way in a loop") }
+  }
+
   gaps.join("; ")
 }
