@@ -1,7 +1,7 @@
 # Notes
 
 ## Open questions
-- Should `extract --object` or `--center` ever hand over a path that the file no longer uses? Say the sail's plan is from the Earth, and a later correction is from the Sun. Taking all of the plan for `--center earth` would undo the correction, against rules 2, 5 and 11. So the corrected times are left out, though the ticket only speaks of cutting to the range.
+None.
 
 ## Rules that must always hold
 1. Every point that I supplied comes back within my tolerance, or the fit is refused.
@@ -12,7 +12,7 @@
 6. No command loses a segment that I stored, even in a crash or beside another run.
 7. A damaged file is refused, and never read as another path.
 8. No fit is saved with a tolerance below its table's limit, or with a name that hides a character, and a refused fit leaves my file just as it was.
-9. Every file that an earlier version opened still opens, and gives the same positions.
+9. Every file that an earlier version opened still opens, and gives the same positions and velocities, bit for bit.
 10. With a velocity tolerance, every velocity that I supplied comes back within it, or the fit is refused.
 11. A state's position is just what `position` gives, and its velocity comes from the same pieces of the same segments. An extract changes neither inside its range, by even a bit.
 12. A range prints just what its times would print if I listed them.
