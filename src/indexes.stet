@@ -101,7 +101,6 @@ fn Index.add_winners(self, edit places: List<Int>, start: Body, at: Time) {
           or last_covering(@segments, @segments[found].center, at) == next)
     }
 
-    invariant every found in old places { places.has(found) }
     decreases range_list(0, @segments.size).count(other => not places.has(other))
 
     prove range_list(0, @segments.size)[place] == place

@@ -35,8 +35,6 @@ fn overlay(older: Timeline, newer: Timeline) -> Timeline {
 
   cuts = (older.cuts + newer.cuts).sorted()
   both = Timeline { cuts, winners: cuts.map(cut => newer.winner_at(cut) else older.winner_at(cut)) }
-  prove every cut in older.cuts { both.cuts.has(cut) }
-  prove every cut in newer.cuts { both.cuts.has(cut) }
   prove every at: Time { both.winner(at) == (newer.winner(at) else older.winner(at)) } by {
     last_cut_decides(older, both.cuts, Int(at))
     last_cut_decides(newer, both.cuts, Int(at))

@@ -62,7 +62,6 @@ proof fn loop_is_shared(one: [Link], other: [Link], body: Body) {
     loop_has_every_body(one, ring, body)
     prove every link in ring { agree_on(one, other, link.object) }
     prove is_loop(other, ring)
-    prove every link in ring { rank(other, body) <= rank(other, link.object) }
   }
 }
 
@@ -81,8 +80,6 @@ proof fn route_is_shared(one: [Link], other: [Link], object: Body, center: Body)
   require agree_upward(one, other), agree_on(one, other, object), agree_on(one, other, center)
   require has_top(one, object), has_top(one, center), has_top(other, object), has_top(other, center)
   claim identical(route(one, object, center), route(other, object, center))
-
-  prove agree_upward(other, one)
 
   bodies_are_shared(one, other, object)
   bodies_are_shared(one, other, center)
@@ -114,10 +111,11 @@ pub proof fn answers_agree(one: List<Link>, other: List<Link>, query: Query) {
 
   prove agree_upward(other, one) and agree_in_order(other, one)
 
+  // The same link gives way above the object.
   oldest_is_shared(one, other, query.object)
+
+  // So it does above the center.
   oldest_is_shared(one, other, query.center)
-  oldest_is_shared(other, one, query.object)
-  oldest_is_shared(other, one, query.center)
   route_is_shared(
     without_loops(one, query.object, query.center),
     without_loops(other, query.object, query.center),

@@ -42,7 +42,6 @@ pub proof fn overridden_link_is_found(links: [Link], link: Link, start: Body) {
   require start == link.object or start == link.center
   claim oldest_in_loop(links, start) == link.object
 
-  prove is_chain(links, link.object, []) and leads_to(links, link.object, link.object)
   prove is_chain(links, link.object, [link]) and leads_to(links, link.object, link.center)
 
   loop_leads_back(links, link.object, link.center)
@@ -70,7 +69,6 @@ proof fn loop_leads_back(links: [Link], start: Body, body: Body) {
       leads_to(links, body, start) and newest(links, body) is not none
     }
   } by {
-    loop_has_every_body(links, ring, start)
     loop_has_every_body(links, ring, body)
   }
 }
@@ -89,15 +87,9 @@ proof fn overridden_body_is_found(links: [Link], start: Body, body: Body) {
   }
 
   if oldest_in_loop(links, start) is some(oldest) {
+    // One is above the other, and each is in a loop, so they're in the same loop.
     one_is_above(links, start, body, oldest)
-    if leads_to(links, body, oldest) {
-      loop_leads_back(links, body, oldest)
-    } else {
-      loop_leads_back(links, oldest, body)
-    }
-
     oldest_leads_to_newer(links, oldest, body)
-    oldest_leads_to_newer(links, body, oldest)
 
     // Neither link is newer than the other, so they're the same one.
     prove rank(links, oldest) == rank(links, body)
