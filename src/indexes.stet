@@ -32,6 +32,7 @@ fn winner_in(timelines: Map<Body, Timeline>, body: Body, at: Time) -> Int? {
 
 pub fn Index.of(segments: [Segment], span: Span) -> Index {
   claim identical(result.segments, segments) and result.span == span
+  claim terminates
 
   var entries = Map<Body, List<Entry>>()
   for place, segment in segments {
@@ -132,6 +133,7 @@ fn Index.links_for(self, query: Query) -> List<Link> {
 pub fn Index.position(self, query: Query) -> Answer {
   proved require @span.has(query.at)
   claim identical(result, chains.position(@segments, query))
+  claim terminates
 
   links = @links_for(query)
   proof chains.answers_agree(links, links_at(@segments, query.at), query)
@@ -141,6 +143,7 @@ pub fn Index.position(self, query: Query) -> Answer {
 pub fn Index.state(self, query: Query) -> State? {
   proved require @span.has(query.at)
   claim identical(result, chains.state(@segments, query))
+  claim terminates
 
   links = @links_for(query)
   proof chains.answers_agree(links, links_at(@segments, query.at), query)
