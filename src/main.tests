@@ -860,6 +860,43 @@ test "the summary has the largest error of each kind" with scenarios {
   })
 }
 
+test "a correction is merged into its plan, and leaves a hole in an extract" with scenarios {
+  with_tool(() => {
+    write_file(
+      "plan.csv",
+      "Z, Note,Time,Y,X\r\n3,\"coast, sail furled\",2027-01-01,2,7000\r\n3,,2027-01-09,2,7000\r\n",
+    )
+    write_file("fix.csv", "time,x,y,z\n2027-01-03,1024,0,0\n2027-01-04,1032,0,0\n")
+    fitted = "fitted 2 points with 1 piece; the largest error is 0 km\n"
+    expect output_of("fit plan.csv --object sail --center earth --tolerance 0.001 --into plan.seg")
+      == fitted
+    outcome = run_command("fit fix.csv --object sail --center sun --tolerance 0.001 --into fix.seg")
+    expect outcome.exit_code == 0 and outcome.stdout == fitted
+    expect outcome.stderr.starts_with("sail: warning: ")
+
+    expect output_of("merge plan.seg fix.seg --into m.seg") == ""
+    expect output_of("position m.seg sail sun 2027-01-03T13:00:00+01:00 2027-01-04")
+      == "time,x,y,z\n2027-01-03T12:00:00Z,1028,0,0\n2027-01-04T00:00:00Z,1032,0,0\n"
+    expect output_of(
+      "extract m.seg --from 2027-01-02 --to 2027-01-05 --center earth --out near.seg"
+    ) == ""
+
+    files = ["plan.seg", "fix.seg", "m.seg", "near.seg"]
+    before = files.map(file => read_file_bytes("{file}"))
+    expect run_command("merge plan.seg ./m.seg --into m.seg")
+      == refusal(2, "./m.seg: a file can't be merged into itself")
+    expect run_command("extract m.seg --from 2027-01-01 --to 2027-01-09 --out near.seg")
+      == refusal(2, "near.seg: it already exists")
+    expect files.map(file => read_file_bytes("{file}")) == before
+
+    expect output_of("list near.seg").lines() == [
+      "#  object  center  start                        end                          pieces",
+      "1  sail    earth   2027-01-02T00:00:00Z         2027-01-02T23:59:59.999999Z       1",
+      "2  sail    earth   2027-01-04T00:00:00.000001Z  2027-01-05T00:00:00Z              1",
+    ]
+  })
+}
+
 type File = a | b
 type Day = Int where 1 <= it <= 5
 
