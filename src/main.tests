@@ -7,29 +7,9 @@ import server/scenarios {
 }
 import sim
 import ./samples { hidden_ranges, moving_piece, segment_of, still_segment }
-
-const fit_plan = "fit plan.csv --object Sail --center Earth --tolerance 0.001 --into"
-const fit_update = "fit update.csv --object sail --center earth --tolerance 0.001 --into"
-const fit_earth = "fit earth.csv --object earth --center sun --tolerance 0.001 --into"
-
-fn with_tool(scene: fn()) {
-  scenarios.run(main, autostart: false, () => {
-    write_file("plan.csv", "time,x,y,z\n2027-03-01,1,2,3\n2027-03-09,1,2,3\n")
-    write_file("update.csv", "time,x,y,z\n2027-03-03,4,5,6\n2027-03-05,4,5,6\n")
-    write_file("earth.csv", "time,x,y,z\n2027-03-02,100,200,300\n2027-03-07,100,200,300\n")
-    scene()
-  })
-}
-
-// Runs a command that has to succeed.
-fn output_of(arguments: Str) -> Text {
-  outcome = run_command(arguments)
-  expect outcome.exit_code == 0 and outcome.stderr == ""
-  outcome.stdout
-}
-
-fn prepare(commands: [Text]) {
-  for command in commands { _ = output_of(command) }
+import ./tool {
+  coasting, fit_earth, fit_plan, fit_still, fit_update, given_twice, output_of, prepare, refusal,
+  with_empty_disk, with_tables,
 }
 
 // Sets an option of a command, in place of any value that it has there.
@@ -37,10 +17,6 @@ fn with_option(command: Str, option: Str, value: Str) -> Text {
   var words = command.words().map(word => Text(word))
   if words.find(option) is some(at) { words.remove_range(at, at + 2) }
   "{words.join(" ")} {option} '{value}'"
-}
-
-fn refusal(exit_code: u8, message: Str) -> CommandResult {
-  CommandResult { exit_code, stderr: "sail: {message}\n" }
 }
 
 fn too_fine(smallest: Str) -> CommandResult {
@@ -52,7 +28,7 @@ fn hidden_in(option: Str) -> CommandResult {
 }
 
 test "each fit adds a segment to the end of the file" with scenarios {
-  with_tool(() => {
+  with_tables(() => {
     expect output_of("{fit_plan} a") == "fitted 2 points with 1 piece; the largest error is 0 km\n"
     prepare(["{fit_earth} a"])
     expect output_of("list a").lines() == [
@@ -64,7 +40,7 @@ test "each fit adds a segment to the end of the file" with scenarios {
 }
 
 test "a fit that's refused writes nothing" with scenarios {
-  with_tool(() => {
+  with_tables(() => {
     from_input = "fit - --object sail --center sun --tolerance 1 --into a"
     expect run_command(from_input, input: "time,x,y,z\n")
       == refusal(2, "-: a path needs at least two points")
@@ -89,7 +65,7 @@ test "a fit that's refused writes nothing" with scenarios {
 }
 
 test "two ditto marks can't swallow a row, and a quoted note is still read" with scenarios {
-  with_tool(() => {
+  with_empty_disk(() => {
     fit_input = "fit - --object sail --center earth --tolerance 0.001 --into a"
     quoted = [
       "time,x,y,z,note",
@@ -114,7 +90,7 @@ test "two ditto marks can't swallow a row, and a quoted note is still read" with
 }
 
 test "too fine a tolerance can't override a good orbit" with scenarios {
-  with_tool(() => {
+  with_empty_disk(() => {
     start = Time.read("2027-01-01") else panic("that's a date")
     var rows = "time,x,y,z\n"
     for hour in 0..=8766 {
@@ -133,7 +109,7 @@ test "too fine a tolerance can't override a good orbit" with scenarios {
 }
 
 test "a table's largest coordinate sets its smallest tolerance" with scenarios {
-  with_tool(() => {
+  with_empty_disk(() => {
     write_file("two.csv", "time,x,y,z\n2027-01-01,0,-1e8,1e8\n2027-01-02,0,-1e8,1e8\n")
     write_file("one.csv", "time,x,y,z\n2027-01-01,0,-1e8,0\n2027-01-02,0,-1e8,0\n")
     write_file("dip.csv", "time,x,y,z\n2027-01-01,1,0,0\n2027-01-02,1,0,-4.5e9\n2027-01-03,1,0,0\n")
@@ -163,7 +139,7 @@ test "any table allows the limit that it prints, and nothing below it" (
   row: Place,
   column: Place,
 ) with scenarios {
-  with_tool(() => {
+  with_empty_disk(() => {
     var cells = List.filled(3, List.filled(3, "{digits / 2}e{exponent}"))
     cells[row][column] = "{if is_negative { -digits } else { digits }}e{exponent}"
     var rows = "time,x,y,z\n"
@@ -178,7 +154,7 @@ test "any table allows the limit that it prints, and nothing below it" (
 }
 
 test "a fit refuses a name with any kind of space at an end" with scenarios {
-  with_tool(() => {
+  with_tables(() => {
     for name in ["moon ", "moon\u{a0}", "\u{202f}moon", "moon\u{3000}"] {
       for option in ["--object", "--center"] {
         outcome = run_command(with_option("{fit_plan} a", option, name))
@@ -192,7 +168,7 @@ test "a fit refuses a name with any kind of space at an end" with scenarios {
 }
 
 test "a correction under a pasted name is refused" with scenarios {
-  with_tool(() => {
+  with_tables(() => {
     prepare(["{fit_plan} a"])
     before = read_file_bytes("a")
     for name in ["sail\u{200b}", "\u{feff}sail", "solar\u{a0}cruiser"] {
@@ -207,7 +183,7 @@ test "a correction under a pasted name is refused" with scenarios {
 }
 
 test "a fit says so for each kind of hidden character, anywhere in either name" with scenarios {
-  with_tool(() => {
+  with_tables(() => {
     option = each("--object", "--center")
     for code in hidden_ranges.flat_map(((first, last)) => [first, last]) {
       char = Char.of(code) else panic("that's a character")
@@ -221,7 +197,7 @@ test "a fit says so for each kind of hidden character, anywhere in either name" 
 }
 
 test "a file that already has such a name can still be used" with scenarios {
-  with_tool(() => {
+  with_tables(() => {
     name = each("moon\u{a0}", "moon\u{200b}", "\u{feff}moon", "mo\u{a0}on")
     write_file("a", segment_file.encode([
       still_segment(name, "earth", 0, 1, 5.0),
@@ -246,7 +222,7 @@ test "a file that already has such a name can still be used" with scenarios {
 
 test "a name may have accents and ordinary spaces, and only ASCII's case is ignored"
     with scenarios {
-  with_tool(() => {
+  with_tables(() => {
     prepare(["fit plan.csv --object Šteins --center 'Solar Cruiser' --tolerance 0.001 --into a"])
     expect output_of("position a ŠTEINS 'solar cruiser' 2027-03-01").ends_with(",1,2,3\n")
     for other in ["šteins", "S\u{30c}teins"] {
@@ -257,7 +233,7 @@ test "a name may have accents and ordinary spaces, and only ASCII's case is igno
 }
 
 test "a file that can't be read is reported, and left alone" with scenarios {
-  with_tool(() => {
+  with_tables(() => {
     write_file("notes", "precious")
     expect run_command("{fit_plan} notes") == refusal(2, "notes: it isn't a segment file")
     expect read_file("notes") == "precious"
@@ -266,7 +242,7 @@ test "a file that can't be read is reported, and left alone" with scenarios {
 }
 
 test "whatever fails, a fit adds its whole segment or nothing" with scenarios {
-  with_tool(() => {
+  with_tables(() => {
     prepare(["{fit_plan} a"])
     check_all_or_nothing("{fit_update} a", reads: ["list a"])
   })
@@ -283,7 +259,7 @@ test "two commands at once act as if one ran after the other" (
   first: Concurrent,
   second: Concurrent,
 ) with scenarios {
-  with_tool(() => {
+  with_tables(() => {
     prepare(["{fit_plan} a", "{fit_update} b"])
     check_concurrent(first.arguments, second.arguments, reads: ["list a"])
   })
@@ -298,18 +274,18 @@ table Maker | arguments: Str {
 
 test "so do two commands that would each make the same file" (first: Maker, second: Maker)
     with scenarios {
-  with_tool(() => {
+  with_tables(() => {
     prepare(["{fit_plan} a"])
     check_concurrent(first.arguments, second.arguments, reads: ["list new"])
   })
 }
 
 test "whatever fails, a file that a fit makes is whole or isn't there" with scenarios {
-  with_tool(() => check_all_or_nothing("{fit_plan} new", reads: ["list new"]))
+  with_tables(() => check_all_or_nothing("{fit_plan} new", reads: ["list new"]))
 }
 
 test "every command refuses a damaged file, and changes nothing" with scenarios {
-  with_tool(() => {
+  with_tables(() => {
     prepare(["{fit_plan} a", "{fit_update} b"])
     sound = read_file_bytes("b")
     var damaged = read_file_bytes("a") else panic("it was just made")
@@ -334,7 +310,7 @@ test "every command refuses a damaged file, and changes nothing" with scenarios 
 }
 
 test "positions are chained, and come from the segment that was added last" with scenarios {
-  with_tool(() => {
+  with_tables(() => {
     prepare(["{fit_plan} a", "{fit_earth} a", "{fit_update} a"])
     expect output_of("position a SAIL sun 2027-03-05 2027-03-05T00:00:00.000001Z").lines() == [
       "time,x,y,z",
@@ -345,7 +321,7 @@ test "positions are chained, and come from the segment that was added last" with
 }
 
 test "a fit wins over an older one that has its bodies the other way round" with scenarios {
-  with_tool(() => {
+  with_tables(() => {
     prepare(["fit update.csv --object sun --center earth --tolerance 1 --into a"])
     prepare(["{fit_plan} a", "{fit_earth} a"])
     expect output_of("position a earth sun 2027-03-04").ends_with(",100,200,300\n")
@@ -354,7 +330,7 @@ test "a fit wins over an older one that has its bodies the other way round" with
 }
 
 test "a time outside the coverage is reported with its missing link" with scenarios {
-  with_tool(() => {
+  with_tables(() => {
     prepare(["{fit_plan} a", "{fit_earth} a"])
     late = "2027-03-07T00:00:00.000001Z"
     link = "earth -> sun (ends 2027-03-07T00:00:00Z)"
@@ -364,7 +340,7 @@ test "a time outside the coverage is reported with its missing link" with scenar
 }
 
 test "a merge keeps every segment, and the last file wins" with scenarios {
-  with_tool(() => {
+  with_tables(() => {
     prepare(["{fit_plan} plan", "{fit_update} update", "{fit_earth} a"])
     prepare(["merge plan update --into a", "merge update plan --into b"])
     expect output_of("position a sail sun 2027-03-04").ends_with(",104,205,306\n")
@@ -376,7 +352,7 @@ test "a merge keeps every segment, and the last file wins" with scenarios {
 }
 
 test "a merge with a bad input adds nothing" with scenarios {
-  with_tool(() => {
+  with_tables(() => {
     prepare(["{fit_plan} a", "{fit_update} b"])
     before = read_file_bytes("a")
     expect run_command("merge b plan.csv --into a")
@@ -388,7 +364,7 @@ test "a merge with a bad input adds nothing" with scenarios {
 }
 
 test "a correction that's saved during a merge into itself isn't undone" with scenarios {
-  with_tool(() => {
+  with_tables(() => {
     prepare(["{fit_plan} a"])
     operation = each(1..=40)
     (outcome, corrected) = sim.pause_at_file_operation(
@@ -407,7 +383,7 @@ test "a correction that's saved during a merge into itself isn't undone" with sc
 }
 
 test "by any name, and beside any other command, a merge into itself adds nothing" with scenarios {
-  with_tool(() => {
+  with_tables(() => {
     prepare(["{fit_update} b"])
     main_host().run_function(() => {
       io.make_folders("folder")
@@ -437,14 +413,14 @@ test "by any name, and beside any other command, a merge into itself adds nothin
 }
 
 test "whatever fails, a merge adds every file or none" with scenarios {
-  with_tool(() => {
+  with_tables(() => {
     prepare(["{fit_plan} a", "{fit_update} b", "{fit_earth} c"])
     check_all_or_nothing("merge b c --into a", reads: ["list a"])
   })
 }
 
 test "an extract has the range's part of each segment, in order" with scenarios {
-  with_tool(() => {
+  with_tables(() => {
     prepare(["{fit_plan} a", "{fit_update} a", "{fit_earth} a"])
     prepare(["extract a --from 2027-03-06 --to 2027-03-08 --out b"])
     expect output_of("list b").lines() == [
@@ -459,7 +435,7 @@ test "an extract has the range's part of each segment, in order" with scenarios 
 }
 
 test "an extract is never empty, and never replaces a file" with scenarios {
-  with_tool(() => {
+  with_tables(() => {
     prepare(["{fit_plan} a"])
     before = read_file_bytes("a")
     expect run_command("extract a --from 2028-01-01 --to 2028-01-02 --out b")
@@ -472,11 +448,6 @@ test "an extract is never empty, and never replaces a file" with scenarios {
 
 const extract_days = "extract a --from 2027-01-02 --to 2027-01-05"
 
-fn fit_still(object: Str, center: Str, first_day: Int, last_day: Int, x: Int) {
-  write_file("table", "time,x,y,z\n2027-01-0{first_day},{x},0,0\n2027-01-0{last_day},{x},0,0\n")
-  prepare(["fit table --object {object} --center {center} --tolerance 0.001 --into a"])
-}
-
 fn prepare_mission() {
   fit_still("sail", "earth", 1, 3, 7000)
   fit_still("chaser", "earth", 1, 6, 8000)
@@ -484,7 +455,7 @@ fn prepare_mission() {
 }
 
 test "a refusal says which link gives way in a loop" with scenarios {
-  with_tool(() => {
+  with_empty_disk(() => {
     fit_still("earth", "sun", 1, 3, 1024)
     fit_still("earth", "moon", 1, 3, -4096)
     fit_still("moon", "earth", 1, 3, 4096)
@@ -502,7 +473,7 @@ test "a refusal says which link gives way in a loop" with scenarios {
 }
 
 test "an extract takes one object, one center or both" with scenarios {
-  with_tool(() => {
+  with_empty_disk(() => {
     prepare_mission()
     header = "#  object  center  start                 end                   pieces"
     first = "1  sail    earth   2027-01-02T00:00:00Z  2027-01-03T00:00:00Z       1"
@@ -518,7 +489,7 @@ test "an extract takes one object, one center or both" with scenarios {
 }
 
 test "an extract by name doesn't bring the center's own links" with scenarios {
-  with_tool(() => {
+  with_empty_disk(() => {
     prepare_mission()
     fit_still("earth", "sun", 1, 6, 100)
     prepare(["{extract_days} {each("--object sail", "--center earth")} --out b"])
@@ -530,7 +501,7 @@ test "an extract by name doesn't bring the center's own links" with scenarios {
 }
 
 test "an extract with nothing to take gives its range and its names" with scenarios {
-  with_tool(() => {
+  with_empty_disk(() => {
     prepare_mission()
     ask = "{extract_days} --out b"
     nothing = "a has nothing from 2027-01-02T00:00:00Z to 2027-01-05T00:00:00Z"
@@ -548,7 +519,7 @@ test "an extract with nothing to take gives its range and its names" with scenar
 }
 
 test "an extract refuses a bad name, or the same body for both" with scenarios {
-  with_tool(() => {
+  with_empty_disk(() => {
     prepare_mission()
     expect run_command("{extract_days} --object Sail --center SAIL --out b")
       == refusal(2, "an object can't be its own center (see --help)")
@@ -560,10 +531,8 @@ test "an extract refuses a bad name, or the same body for both" with scenarios {
   })
 }
 
-fn given_twice(option: Str) -> CommandResult { refusal(2, "{option} was given twice (see --help)") }
-
 test "an extract of two objects is refused, and doesn't drop one" with scenarios {
-  with_tool(() => {
+  with_empty_disk(() => {
     prepare_mission()
     expect run_command("{extract_days} --object sail --object chaser --out b")
       == given_twice("--object")
@@ -572,7 +541,7 @@ test "an extract of two objects is refused, and doesn't drop one" with scenarios
 }
 
 test "every option of every command is refused if it's given twice" with scenarios {
-  with_tool(() => {
+  with_tables(() => {
     prepare(["{fit_plan} a"])
     write_file("states.csv", coasting)
     before = read_file_bytes("a")
@@ -608,16 +577,16 @@ test "every option of every command is refused if it's given twice" with scenari
 }
 
 test "whatever fails, an extract is whole or isn't there" with scenarios {
-  with_tool(() => {
+  with_tables(() => {
     prepare(["{fit_plan} a"])
     check_all_or_nothing("extract a --from 2027-03-04 --to 2027-03-05 --out b", reads: ["list b"])
   })
 }
 
 test "a table that's too sparse is fitted, with a warning" with scenarios {
-  with_tool(() => {
-    write_file("plan.csv", "time,x,y,z\n2027-03-01,0,0,0\n2027-03-09,8,0,0\n")
-    outcome = run_command("{fit_plan} a")
+  with_empty_disk(() => {
+    write_file("sparse.csv", "time,x,y,z\n2027-03-01,0,0,0\n2027-03-09,8,0,0\n")
+    outcome = run_command("fit sparse.csv --object sail --center earth --tolerance 0.001 --into a")
     place = "between the points at 2027-03-01T00:00:00Z and 2027-03-09T00:00:00Z"
     expect outcome.exit_code == 0
     expect outcome.stderr == "sail: warning: {place}, the path may be off by about 8 km\n"
@@ -625,7 +594,7 @@ test "a table that's too sparse is fitted, with a warning" with scenarios {
 }
 
 test "a sum that overflows is refused, with its reason" with scenarios {
-  with_tool(() => {
+  with_empty_disk(() => {
     write_file("far.csv", "time,x,y,z\n2027-03-01,1e308,0,0\n2027-03-09,1e308,0,0\n")
     fit_far = "fit far.csv --tolerance 1e293 --into a"
     ask = "position a sail sun 2027-03-04"
@@ -643,35 +612,30 @@ test "a sum that overflows is refused, with its reason" with scenarios {
 const minute = "2027-01-01T00:00"
 const next_minute = "2027-01-01T00:01"
 
-// The sail crosses the Earth in 64 seconds, but a correction holds it still from 32 to 48.
+// Makes the file "a", in which the sail crosses the Earth in 64 seconds, but a correction holds it
+// still from 32 to 48. Only the correction's velocities are fitted.
 fn prepare_crossing() {
-  write_file(
-    "plan.csv",
+  crossing = """
+    time,x,y,z,vx,vy,vz
+    {minute}:00Z,-64,0,0,9,9,9
+    {minute}:32Z,0,0,0,n/a,,9
+    {next_minute}:04Z,64,0,0,9,9,9
     """
-      time,x,y,z,vx,vy,vz
-      {minute}:00Z,-64,0,0,9,9,9
-      {minute}:32Z,0,0,0,n/a,,9
-      {next_minute}:04Z,64,0,0,9,9,9
-      """,
-  )
-  write_file(
-    "earth.csv",
-    "time,x,y,z\n{minute}:00Z,0,1024,0\n{minute}:32Z,0,992,0\n{next_minute}:04Z,0,960,0\n",
-  )
-  write_file(
-    "update.csv",
-    "vz,time,x,y,z,vx,vy\n0,{minute}:32Z,0,0,8,0,0\n0,{minute}:48Z,0,0,8,0,0\n",
-  )
-  for command in [fit_plan, fit_earth] {
-    expect output_of("{command} a") == "fitted 3 points with 1 piece; the largest error is 0 km\n"
-  }
+  earth = "time,x,y,z\n{minute}:00Z,0,1024,0\n{minute}:32Z,0,992,0\n{next_minute}:04Z,0,960,0\n"
+  correction = "vz,time,x,y,z,vx,vy\n0,{minute}:32Z,0,0,8,0,0\n0,{minute}:48Z,0,0,8,0,0\n"
 
-  expect output_of("{fit_update} a --velocity-tolerance 1e-6")
-    == "fitted 2 points with 1 piece; the largest errors are 0 km and 0 km/s\n"
+  fit_input = "fit - --tolerance 0.001 --into a"
+  fit_sail = "{fit_input} --object sail --center earth"
+  exact = CommandResult { stdout: "fitted 3 points with 1 piece; the largest error is 0 km\n" }
+  expect run_command(fit_sail, input: crossing) == exact
+  expect run_command("{fit_input} --object earth --center sun", input: earth) == exact
+  expect run_command("{fit_sail} --velocity-tolerance 1e-6", input: correction) == CommandResult {
+    stdout: "fitted 2 points with 1 piece; the largest errors are 0 km and 0 km/s\n",
+  }
 }
 
 test "a state has the velocities of the links that give its position" with scenarios {
-  with_tool(() => {
+  with_empty_disk(() => {
     prepare_crossing()
     expect output_of("state a sun sail {minute}:56Z {minute}:32Z").lines() == [
       "time,x,y,z,vx,vy,vz",
@@ -683,7 +647,7 @@ test "a state has the velocities of the links that give its position" with scena
 }
 
 test "a state is refused just as its position is" with scenarios {
-  with_tool(() => {
+  with_tables(() => {
     prepare(["{fit_plan} a", "{fit_earth} a"])
     for (question, exit_code) in [
       ("a sail sun 2027-03-04 2027-03-08", 1),
@@ -700,7 +664,7 @@ test "a state is refused just as its position is" with scenarios {
 }
 
 test "a velocity that overflows is refused, though its position is given" with scenarios {
-  with_tool(() => {
+  with_empty_disk(() => {
     write_file("a", segment_file.encode([
       segment_of("sail", "earth", moving_piece(-1, 1, 1e308)),
       segment_of("earth", "sun", moving_piece(-1, 1, 1e308)),
@@ -713,7 +677,7 @@ test "a velocity that overflows is refused, though its position is given" with s
 }
 
 test "a range has a row at each step, and one at its end" with scenarios {
-  with_tool(() => {
+  with_empty_disk(() => {
     prepare_crossing()
     expect output_of("state a sail sun --from 2027-01-01 --to {next_minute}:04Z --step 24").lines()
       == [
@@ -735,7 +699,7 @@ test "a range has a row at each step, and one at its end" with scenarios {
 }
 
 test "a range prints what its times do, even if they're refused" with scenarios {
-  with_tool(() => {
+  with_empty_disk(() => {
     prepare_crossing()
     ask = "{each("position", "state")} a sail earth"
     expect output_of("{ask} --from {minute}:32Z --to {minute}:32Z --step 1")
@@ -755,7 +719,7 @@ test "a range prints what its times do, even if they're refused" with scenarios 
 }
 
 test "a range may step over a hole in the coverage" with scenarios {
-  with_tool(() => {
+  with_empty_disk(() => {
     write_file("a", segment_file.encode([
       still_segment("sail", "earth", 0, 1, 5.0),
       still_segment("sail", "earth", 2_000_000, 2_000_001, 6.0),
@@ -767,7 +731,7 @@ test "a range may step over a hole in the coverage" with scenarios {
 }
 
 test "a bad range is refused, with its reason" with scenarios {
-  with_tool(() => {
+  with_tables(() => {
     prepare(["{fit_plan} a"])
     ask = "{each("position", "state")} a sail earth"
     (start, end) = ("--from 2027-01-01", "--to {minute}:02Z")
@@ -804,16 +768,13 @@ test "a bad range is refused, with its reason" with scenarios {
 const fit_states =
   "fit - --object sail --center earth --tolerance 0.001 --into a --velocity-tolerance"
 
-const coasting =
-  "time,x,y,z,vx,vy,vz\n{minute}:00Z,0,0,0,0,-30,0\n{next_minute}:04Z,0,-1920,0,0,-30,0\n"
-
 fn velocity_too_fine(smallest: Str) -> CommandResult {
   limit = "the smallest that this table allows is {smallest} km/s"
   refusal(1, "the velocity tolerance is too fine: {limit}")
 }
 
 test "a fit of velocities that's refused leaves the file as it was" with scenarios {
-  with_tool(() => {
+  with_tables(() => {
     prepare(["{fit_plan} a"])
     before = read_file_bytes("a")
     expect run_command("{fit_states} 2.9e-11", input: coasting) == velocity_too_fine("3e-11")
@@ -837,7 +798,7 @@ test "any table allows the velocity limit that it prints, and nothing below it" 
   row: Place,
   column: Place,
 ) with scenarios {
-  with_tool(() => {
+  with_empty_disk(() => {
     var cells = List.filled(3, List.filled(3, "{digits / 2}e{exponent}"))
     cells[row][column] = "{if is_negative { -digits } else { digits }}e{exponent}"
     var rows = "time,x,y,z,vx,vy,vz\n"
@@ -853,7 +814,7 @@ test "any table allows the velocity limit that it prints, and nothing below it" 
 }
 
 test "the summary has the largest error of each kind" with scenarios {
-  with_tool(() => {
+  with_empty_disk(() => {
     rows = "time,x,y,z,vx,vy,vz\n{minute}:00Z,1,2,3,0,0,0\n{minute}:00.0001Z,1,2,3,0,0.3,-0.4\n"
     expect run_command(with_option("{fit_states} 1", "--tolerance", "1e300"), input: rows).stdout
       .ends_with(" km and 0.5 km/s\n")
@@ -861,7 +822,7 @@ test "the summary has the largest error of each kind" with scenarios {
 }
 
 test "a correction is merged into its plan, and leaves a hole in an extract" with scenarios {
-  with_tool(() => {
+  with_empty_disk(() => {
     write_file(
       "plan.csv",
       "Z, Note,Time,Y,X\r\n3,\"coast, sail furled\",2027-01-01,2,7000\r\n3,,2027-01-09,2,7000\r\n",
@@ -910,7 +871,7 @@ type Steps = List<Step> where it.size <= 8
 test "after any commands, each day's position is from the last fit that reached the file" (
   steps: Steps,
 ) with scenarios {
-  with_tool(() => {
+  with_empty_disk(() => {
     // A plain model has a file's name, and the number of the step that gave each day its position.
     var names: List<Text> = ["a", "b"], winners = [Map<Int, Int>(), Map<Int, Int>()]
     for number, step in steps {
