@@ -140,8 +140,9 @@ spec fn is_loop(links: [Link], ring: [Link]) -> Bool {
   ring.last() is some(last) and is_chain(links, last.center, ring)
 }
 
-// The body's link is the oldest of a loop, so newer links already join it to its center.
-pub spec fn is_overridden(links: [Link], body: Body) -> Bool {
+// The body's link is the oldest of a loop, so newer links already join it to its center. Such a
+// link isn't overridden, since it's still its body's newest.
+pub spec fn gives_way(links: [Link], body: Body) -> Bool {
   any ring: List<Link> {
     is_loop(links, ring)
       and ring.any(link => link.object == body)
@@ -152,7 +153,7 @@ pub spec fn is_overridden(links: [Link], body: Body) -> Bool {
 // If the links from `start` run into a loop, this returns the body that has its oldest link.
 pub fn oldest_in_loop(links: [Link], start: Body) -> Body? {
   claim if result is some(body) {
-    leads_to(links, start, body) and is_overridden(links, body)
+    leads_to(links, start, body) and gives_way(links, body)
   } else {
     has_top(links, start)
   }
@@ -169,15 +170,15 @@ pub fn oldest_in_loop(links: [Link], start: Body) -> Body? {
   oldest.object
 }
 
-// The links of a loop overlap, since each joins two bodies that the others join too. The newer ones
-// win, so this drops the oldest link of any loop that's above the object or the center.
+// The links of a loop overlap, since each joins two bodies that the others join too. The oldest
+// gives way, so this drops it from any loop that's above the object or the center.
 pub fn without_loops(take links: List<Link>, object: Body, center: Body) -> List<Link> {
   claim has_top(result, object) and has_top(result, center)
 
-  // No other body's link changes, and no link that was overridden comes back.
+  // A body keeps its newest link, unless that gives way. Then it has none, and not an older one.
   claim every body: Body {
     identical(newest(result, body), newest(old links, body))
-      or (newest(result, body) is none and is_overridden(old links, body))
+      or (newest(result, body) is none and gives_way(old links, body))
   }
 
   // The links that are dropped are just those of the loops above these two.

@@ -3,7 +3,7 @@
 part proofs/selections
 
 import ./bodies { Body }
-import ./chains { Link, Query, is_overridden, links_at, newest, oldest_in_loop, position, state }
+import ./chains { Link, Query, gives_way, links_at, newest, oldest_in_loop, position, state }
 import ./extracts { extract }
 import ./segment_file { decode, encode }
 import ./segments { Segment, clipping_keeps_states }
@@ -19,12 +19,12 @@ pub fn Selection.matches(self, object: Body, center: Body) -> Bool {
 // Every link that matches has this body at one of its ends.
 fn Selection.named_body(self) -> Body? { @object else @center }
 
-// The object's newest link matches, and doesn't give way in a loop.
+// A link is taken if no newer one overrides it, it matches, and it doesn't give way in a loop.
 pub spec fn is_taken(links: [Link], selection: Selection, object: Body) -> Bool {
   newest(links, object) is some(link)
     and (if selection.object is some(wanted) { object == wanted })
     and (if selection.center is some(wanted) { link.center == wanted })
-    and not is_overridden(links, object)
+    and not gives_way(links, object)
 }
 
 fn taken_objects(links: [Link], selection: Selection) -> Set<Body> {
@@ -48,9 +48,11 @@ fn taken_objects(links: [Link], selection: Selection) -> Set<Body> {
   if selection.named_body() is some(named) {
     if oldest_in_loop(links, named) is some(oldest) { objects.swap_remove(oldest) }
     prove every object: Body {
-      if objects.has(object) and is_overridden(links, object) { false }
+      if objects.has(object) and gives_way(links, object) { false }
     } by {
-      if newest(links, object) is some(link) { chains.overridden_link_is_found(links, link, named) }
+      if newest(links, object) is some(link) {
+        chains.giving_way_is_found_from_ends(links, link, named)
+      }
     }
   }
 

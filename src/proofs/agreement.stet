@@ -48,15 +48,15 @@ proof fn bodies_are_shared(one: [Link], other: [Link], start: Body) {
 
 proof fn loop_is_shared(one: [Link], other: [Link], body: Body) {
   require agree_upward(one, other), agree_in_order(one, other)
-  require agree_on(one, other, body), is_overridden(one, body)
-  claim is_overridden(other, body)
+  require agree_on(one, other, body), gives_way(one, body)
+  claim gives_way(other, body)
 
   bodies_are_shared(one, other, body)
   prove every ring: List<Link> {
     if is_loop(one, ring)
         and has_link_of(ring, body)
         and every link in ring { rank(one, body) <= rank(one, link.object) } {
-      is_overridden(other, body)
+      gives_way(other, body)
     }
   } by {
     loop_has_every_body(one, ring, body)
@@ -72,7 +72,7 @@ proof fn oldest_is_shared(one: [Link], other: [Link], start: Body) {
   if oldest_in_loop(one, start) is some(body) {
     bodies_are_shared(one, other, start)
     loop_is_shared(one, other, body)
-    overridden_body_is_found(other, start, body)
+    giving_way_is_found_from_below(other, start, body)
   }
 }
 

@@ -223,7 +223,7 @@ proof fn last_link_is_the_route(all: List<Link>, link: Link) {
     prove ring[if i + 1 < ring.size { i + 1 } else { 0 }].object == link.center
   }
 
-  prove not is_overridden(all, link.object)
+  prove not gives_way(all, link.object)
   prove every back: List<Link> {
     if is_chain(links, link.center, back) and end_of(link.center, back) == link.object { false }
   } by {

@@ -37,19 +37,19 @@ proof fn loop_has_every_body(links: [Link], ring: [Link], start: Body) {
 }
 
 // A link that gives way is found from either of its ends.
-pub proof fn overridden_link_is_found(links: [Link], link: Link, start: Body) {
-  require identical(newest(links, link.object), some(link)), is_overridden(links, link.object)
+pub proof fn giving_way_is_found_from_ends(links: [Link], link: Link, start: Body) {
+  require identical(newest(links, link.object), some(link)), gives_way(links, link.object)
   require start == link.object or start == link.center
   claim oldest_in_loop(links, start) == link.object
 
   prove is_chain(links, link.object, [link]) and leads_to(links, link.object, link.center)
 
   loop_leads_back(links, link.object, link.center)
-  overridden_body_is_found(links, start, link.object)
+  giving_way_is_found_from_below(links, start, link.object)
 }
 
 proof fn oldest_leads_to_newer(links: [Link], oldest: Body, body: Body) {
-  require is_overridden(links, oldest), leads_to(links, oldest, body)
+  require gives_way(links, oldest), leads_to(links, oldest, body)
   claim rank(links, oldest) <= rank(links, body)
 
   prove every ring: List<Link> {
@@ -61,7 +61,7 @@ proof fn oldest_leads_to_newer(links: [Link], oldest: Body, body: Body) {
 
 // Whatever a body in a loop leads to has a link, and leads back to it.
 proof fn loop_leads_back(links: [Link], start: Body, body: Body) {
-  require is_overridden(links, start), leads_to(links, start, body)
+  require gives_way(links, start), leads_to(links, start, body)
   claim leads_to(links, body, start) and newest(links, body) is not none
 
   prove every ring: List<Link> {
@@ -74,8 +74,8 @@ proof fn loop_leads_back(links: [Link], start: Body, body: Body) {
 }
 
 // A link that gives way is found from anywhere below it.
-proof fn overridden_body_is_found(links: [Link], start: Body, body: Body) {
-  require leads_to(links, start, body), is_overridden(links, body)
+proof fn giving_way_is_found_from_below(links: [Link], start: Body, body: Body) {
+  require leads_to(links, start, body), gives_way(links, body)
   claim oldest_in_loop(links, start) == body
 
   prove every top: Body {
@@ -106,7 +106,7 @@ pub spec fn have_same_bodies(one: [Link], other: [Link]) -> Bool {
 pub proof fn same_links_win(one: [Link], other: [Link], object: Body) {
   require have_same_bodies(one, other)
   claim newest(one, object)?.center == newest(other, object)?.center
-  claim if is_overridden(one, object) { is_overridden(other, object) }
+  claim if gives_way(one, object) { gives_way(other, object) }
 
   prove every body: Body {
     rank(one, body) == rank(other, body)
@@ -117,7 +117,7 @@ pub proof fn same_links_win(one: [Link], other: [Link], object: Body) {
     if is_loop(one, ring)
         and has_link_of(ring, object)
         and every link in ring { rank(one, object) <= rank(one, link.object) } {
-      is_overridden(other, object)
+      gives_way(other, object)
     }
   } by {
     spec twin = ring.map(link => newest(other, link.object) else link)
@@ -130,7 +130,7 @@ pub proof fn same_links_win(one: [Link], other: [Link], object: Body) {
 pub spec fn keeps_only_winners(kept: [Link], all: [Link]) -> Bool {
   every body: Body {
     newest(kept, body) is none
-      or (identical(newest(kept, body), newest(all, body)) and not is_overridden(all, body))
+      or (identical(newest(kept, body), newest(all, body)) and not gives_way(all, body))
   }
 }
 
