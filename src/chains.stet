@@ -1,6 +1,6 @@
 // Finds one body's position and velocity from another by chaining links. Time only matters in
 // `links_at`, so two files that have the same links at a time give the same answers then.
-part proofs/agreement, proofs/chains, proofs/loops
+part proofs/agreement, proofs/chains, proofs/kept_links, proofs/loops
 
 import vectors { Vec3 }
 import ./bodies { Body }

@@ -1,5 +1,6 @@
-// Extracts the segments of one object, or of one center. Just leaving out the others would bring
-// back whatever they override, so each segment is cut to the times when its object's link is taken.
+// Decides what an extract holds. Every extract goes through `select`, which without a name only
+// cuts each segment to the range. With a name, just leaving out the other segments would bring back
+// whatever they override, so each is cut to the times when its object's link is taken.
 part proofs/selections
 
 import ./bodies { Body }
@@ -59,13 +60,15 @@ fn taken_objects(links: [Link], selection: Selection) -> Set<Body> {
   objects
 }
 
-spec fn covers(spans: [Span], at: Time) -> Bool {
+spec fn any_has(spans: [Span], at: Time) -> Bool {
   any span in spans { span.has(at) }
 }
 
 // Joins the span to the last one if they touch, so that no segment is split without need.
 fn add_span(edit spans: List<Span>, span: Span) {
-  claim every at: Time { covers(spans, at) == (covers(old spans, at) or span.has(at)) }
+  claim every at: Time {
+    any_has(spans, at) == (any_has(old spans, at) or span.has(at))
+  }
 
   if spans.last() is some(last) and Int(last.end) + 1 == Int(span.start) {
     spans[spans.size - 1] = Span { start: last.start, end: span.end }
@@ -100,19 +103,19 @@ fn halves(segments: [Segment], range: Span) -> (Span, Span)? {
 }
 
 // For each object, the spans in which its link is taken, in order.
-type Coverage = Map<Body, List<Span>>
+type TakenSpans = Map<Body, List<Span>>
 
-spec fn is_covered(coverage: Coverage, object: Body, at: Time) -> Bool {
-  coverage.get(object) is some(spans) and covers(spans, at)
+spec fn is_listed(taken: TakenSpans, object: Body, at: Time) -> Bool {
+  taken.get(object) is some(spans) and any_has(spans, at)
 }
 
 // Each half only gets its own segments, so that a long file isn't searched again for every span.
-fn add_coverage(edit coverage: Coverage, segments: [Segment], range: Span, selection: Selection) {
+fn add_taken_spans(edit taken: TakenSpans, segments: [Segment], range: Span, selection: Selection) {
   require selection.named_body() is not none
   claim every object: Body {
     every at: Time {
-      is_covered(coverage, object, at)
-        == (is_covered(old coverage, object, at)
+      is_listed(taken, object, at)
+        == (is_listed(old taken, object, at)
           or (range.has(at) and is_taken(links_at(segments, at), selection, object)))
     }
   } by {
@@ -127,8 +130,8 @@ fn add_coverage(edit coverage: Coverage, segments: [Segment], range: Span, selec
   }
 
   if halves(segments, range) is some((early, late)) {
-    add_coverage(edit coverage, extract(segments, early), early, selection)
-    add_coverage(edit coverage, extract(segments, late), late, selection)
+    add_taken_spans(edit taken, extract(segments, early), early, selection)
+    add_taken_spans(edit taken, extract(segments, late), late, selection)
     return
   }
 
@@ -137,22 +140,22 @@ fn add_coverage(edit coverage: Coverage, segments: [Segment], range: Span, selec
   for object in objects {
     invariant every body: Body {
       every at: Time {
-        is_covered(coverage, body, at)
-          == (is_covered(old coverage, body, at)
+        is_listed(taken, body, at)
+          == (is_listed(old taken, body, at)
             or (range.has(at) and objects.has(body) and not _rest.has(body)))
       }
     }
 
-    add_span(edit coverage.get_or_insert(object, []), range)
+    add_span(edit taken.get_or_insert(object, []), range)
   }
 }
 
-fn parts_of(segment: Segment, coverage: Coverage, selection: Selection) -> List<Segment> {
+fn parts_of(segment: Segment, taken: TakenSpans, selection: Selection) -> List<Segment> {
   claim every part in result {
     selection.matches(part.object, part.center)
       and identical(segment.clipped(part.span), some(part))
-      and is_covered(coverage, part.object, part.span.start)
-      and is_covered(coverage, part.object, part.span.end)
+      and is_listed(taken, part.object, part.span.start)
+      and is_listed(taken, part.object, part.span.end)
   }
 
   claim every object: Body {
@@ -161,7 +164,7 @@ fn parts_of(segment: Segment, coverage: Coverage, selection: Selection) -> List<
         newest(links_at(result, at), object),
         if segment.object == object
             and selection.matches(object, segment.center)
-            and is_covered(coverage, object, at) {
+            and is_listed(taken, object, at) {
           chains.link_at(segment, at)
         } else {
           none
@@ -169,11 +172,11 @@ fn parts_of(segment: Segment, coverage: Coverage, selection: Selection) -> List<
       )
     }
   } by {
-    if coverage.get(segment.object) is some(spans) { parts_keep_link(segment, spans, object, at) }
+    if taken.get(segment.object) is some(spans) { parts_keep_link(segment, spans, object, at) }
   }
 
   if not selection.matches(segment.object, segment.center) { return [] }
-  spans = coverage.get(segment.object) else return []
+  spans = taken.get(segment.object) else return []
   spans.filter_map(span => segment.clipped(span))
 }
 
@@ -213,13 +216,13 @@ pub fn select(segments: [Segment], range: Span, selection: Selection) -> List<Se
 
   if selection.named_body() is none { return extract(segments, range) }
 
-  var coverage: Coverage = Map()
-  add_coverage(edit coverage, segments, range, selection)
-  parts = segments.flat_map(segment => parts_of(segment, coverage, selection))
+  var taken: TakenSpans = Map()
+  add_taken_spans(edit taken, segments, range, selection)
+  parts = segments.flat_map(segment => parts_of(segment, taken, selection))
   prove every object: Body {
-    every at: Time { keeps_link(parts, segments, coverage, selection, object, at) }
+    every at: Time { keeps_link(parts, segments, taken, selection, object, at) }
   } by {
-    parts_keep_winner(segments, coverage, selection, object, at)
+    parts_keep_winner(segments, taken, selection, object, at)
   }
 
   parts

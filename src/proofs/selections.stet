@@ -11,7 +11,11 @@ proof fn steady_links(segments: [Segment], range: Span, at: Time) {
 proof fn parts_keep_link(segment: Segment, spans: [Span], object: Body, at: Time) {
   claim identical(
     newest(links_at(spans.filter_map(span => segment.clipped(span)), at), object),
-    if segment.object == object and covers(spans, at) { chains.link_at(segment, at) } else { none },
+    if segment.object == object and any_has(spans, at) {
+      chains.link_at(segment, at)
+    } else {
+      none
+    },
   )
 
   if spans.last() is some(last) {
@@ -23,35 +27,35 @@ proof fn parts_keep_link(segment: Segment, spans: [Span], object: Body, at: Time
 spec fn keeps_link(
   parts: [Segment],
   segments: [Segment],
-  coverage: Coverage,
+  taken: TakenSpans,
   selection: Selection,
   object: Body,
   at: Time,
 ) -> Bool {
   kept = newest(links_at(parts, at), object)
-  if not is_covered(coverage, object, at) { return kept is none }
+  if not is_listed(taken, object, at) { return kept is none }
   link = newest(links_at(segments, at), object) else return true
   not selection.matches(object, link.center) or identical(kept, some(link))
 }
 
 proof fn parts_keep_winner(
   segments: [Segment],
-  coverage: Coverage,
+  taken: TakenSpans,
   selection: Selection,
   object: Body,
   at: Time,
 ) {
-  spec parts = segments.flat_map(segment => parts_of(segment, coverage, selection))
+  spec parts = segments.flat_map(segment => parts_of(segment, taken, selection))
 
   require parts.size <= Size.max_items()
 
-  claim keeps_link(parts, segments, coverage, selection, object, at)
+  claim keeps_link(parts, segments, taken, selection, object, at)
 
   if segments.last() is some(last) {
     spec older = segments[..segments.size - 1]
-    spec older_parts = older.flat_map(segment => parts_of(segment, coverage, selection))
-    parts_keep_winner(older, coverage, selection, object, at)
-    chains.added_segments_win(older_parts, parts_of(last, coverage, selection), object, at)
+    spec older_parts = older.flat_map(segment => parts_of(segment, taken, selection))
+    parts_keep_winner(older, taken, selection, object, at)
+    chains.added_segments_win(older_parts, parts_of(last, taken, selection), object, at)
     chains.last_added_wins(older, last, object, at)
   }
 }
