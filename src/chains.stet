@@ -290,78 +290,6 @@ fn total_offset(chain: [Link]) -> Vector {
   total
 }
 
-pub type Answer = found(Vector) | missing_link(object_top: Body, center_top: Body) | too_far
-
-pub fn answer_from(take links: List<Link>, object: Body, center: Body) -> Answer {
-  match route(without_loops(links, object, center), object, center) {
-    :joined(up, down) => {
-      offset = total_offset(up) - total_offset(down)
-      if offset.is_finite() { :found(offset) } else { :too_far }
-    }
-    :apart(object_top, center_top) => :missing_link(object_top, center_top)
-  }
-}
-
-pub data Query { object: Body, center: Body, at: Time }
-
-// The position is the sum of the links on the way up, less those on the way down.
-pub spec fn is_sum_of_links(links: [Link], object: Body, center: Body, offset: Vector) -> Bool {
-  any up: List<Link> {
-    any down: List<Link> {
-      is_route(links, object, center, up, down) and identical(offset, sum_of(up) - sum_of(down))
-    }
-  }
-}
-
-// This and `state` say what a file's answers are. The commands get the same from an Index, sooner.
-pub fn position(segments: [Segment], query: Query) -> Answer {
-  spec links = without_loops(links_at(segments, query.at), query.object, query.center)
-
-  // Every position is the sum of the links between the two bodies.
-  claim if result is :found(offset) {
-    offset.is_finite() and is_sum_of_links(links, query.object, query.center, offset)
-  }
-
-  // Every such sum is given, unless it overflows.
-  claim every sum: Vector {
-    if is_sum_of_links(links, query.object, query.center, sum) {
-      identical(result, if sum.is_finite() { Answer.found(sum) } else { Answer.too_far })
-    }
-  }
-
-  // A link is reported missing just when no body is above both, and the tops are where links end.
-  claim (result is :missing_link(_, _)) == are_apart(links, query.object, query.center)
-  claim if result is :missing_link(object_top, center_top) {
-    is_top(links, query.object, object_top) and is_top(links, query.center, center_top)
-  }
-
-  claim terminates
-
-  answer_from(links_at(segments, query.at), query.object, query.center)
-}
-
-// Whatever a file had before, the segment added last says where its object is from its center.
-pub proof fn last_added_gives_the_position(older: [Segment], added: Segment, at: Time) {
-  require older.size < Size.max_items() and added.span.start <= at <= added.span.end
-
-  // The zeros change only the sign of a zero.
-  spec offset = Vec3.zero() + added.position(at) - Vec3.zero()
-  claim identical(
-    position(older + [added], Query { object: added.object, center: added.center, at }),
-    if offset.is_finite() { Answer.found(offset) } else { Answer.too_far },
-  )
-
-  spec link = Link {
-    object: added.object,
-    center: added.center,
-    offset: added.position(at),
-    velocity: added.velocity(at),
-  }
-
-  last_link_is_the_route(links_at(older + [added], at), link)
-  prove identical(sum_of([link]) - sum_of([]), offset)
-}
-
 // Adds a chain's velocities in the same order as its offsets.
 spec fn velocity_of(chain: [Link]) -> Vector {
   last = chain.last() else return Vec3.zero()
@@ -376,34 +304,124 @@ fn total_velocity(chain: [Link]) -> Vector {
   total
 }
 
-pub data State { time: Time, position: Vector, velocity: Vector }
+pub data Query { object: Body, center: Body, at: Time }
 
-pub fn state_from(take links: List<Link>, query: Query) -> State? {
-  winners = without_loops(links, query.object, query.center)
-  :joined(rising, falling) = route(winners, query.object, query.center) else return none
-  offset = total_offset(rising) - total_offset(falling)
-  velocity = total_velocity(rising) - total_velocity(falling)
-  if not offset.is_finite() or not velocity.is_finite() { return none }
-
-  State { time: query.at, position: offset, velocity }
+// The route between a query's bodies, once the oldest link of any loop above them has given way.
+pub fn route_for(take links: List<Link>, query: Query) -> Route {
+  route(without_loops(links, query.object, query.center), query.object, query.center)
 }
 
-// Returns none if there's no position, or if the velocity is too large for 64-bit numbers.
-pub fn state(segments: [Segment], query: Query) -> State? {
+pub data State { time: Time, position: Vector, velocity: Vector }
+
+// A position or a state, or else why there's none.
+pub type Answer<T> =
+  | found(T)
+  | missing_link(object_top: Body, center_top: Body)
+  | too_far   // The position is too large for 64-bit numbers.
+  | too_fast  // The position isn't, but a state's velocity is.
+
+pub fn Route.position(self) -> Answer<Vector> {
+  match self {
+    :joined(up, down) => {
+      offset = total_offset(up) - total_offset(down)
+      if offset.is_finite() { :found(offset) } else { :too_far }
+    }
+    :apart(object_top, center_top) => :missing_link(object_top, center_top)
+  }
+}
+
+pub fn Route.state(self, time: Time) -> Answer<State> {
+  match self {
+    :joined(up, down) => {
+      :found(offset) = @position() else return :too_far
+      velocity = total_velocity(up) - total_velocity(down)
+      if velocity.is_finite() {
+        :found(State { time, position: offset, velocity })
+      } else {
+        :too_fast
+      }
+    }
+    :apart(object_top, center_top) => :missing_link(object_top, center_top)
+  }
+}
+
+// The position is the sum of the links on the way up, less those on the way down.
+pub spec fn is_sum_of_links(links: [Link], object: Body, center: Body, offset: Vector) -> Bool {
+  any up: List<Link> {
+    any down: List<Link> {
+      is_route(links, object, center, up, down) and identical(offset, sum_of(up) - sum_of(down))
+    }
+  }
+}
+
+// This and `state` say what a file's answers are. The commands get the same from an Index, sooner.
+pub fn position(segments: [Segment], query: Query) -> Answer<Vector> {
   spec links = without_loops(links_at(segments, query.at), query.object, query.center)
 
-  // A state has just the position that `position` gives, so there's none where that refuses.
-  claim if result is some(found) {
-    found.time == query.at
+  // Every position is the sum of the links between the two bodies.
+  claim if result is :found(offset) {
+    offset.is_finite() and is_sum_of_links(links, query.object, query.center, offset)
+  }
+
+  // Every such sum is given, unless it overflows.
+  claim every sum: Vector {
+    if is_sum_of_links(links, query.object, query.center, sum) {
+      identical(result, if sum.is_finite() { Answer.found(sum) } else { Answer<Vector>.too_far })
+    }
+  }
+
+  // A link is reported missing just when no body is above both, and the tops are where links end.
+  claim (result is :missing_link(_, _)) == are_apart(links, query.object, query.center)
+  claim if result is :missing_link(object_top, center_top) {
+    is_top(links, query.object, object_top) and is_top(links, query.center, center_top)
+  }
+
+  claim terminates
+
+  route_for(links_at(segments, query.at), query).position()
+}
+
+// Whatever a file had before, the segment added last says where its object is from its center.
+pub proof fn last_added_gives_the_position(older: [Segment], added: Segment, at: Time) {
+  require older.size < Size.max_items() and added.span.start <= at <= added.span.end
+
+  // The zeros change only the sign of a zero.
+  spec offset = Vec3.zero() + added.position(at) - Vec3.zero()
+  claim identical(
+    position(older + [added], Query { object: added.object, center: added.center, at }),
+    if offset.is_finite() { Answer.found(offset) } else { Answer<Vector>.too_far },
+  )
+
+  spec link = Link {
+    object: added.object,
+    center: added.center,
+    offset: added.position(at),
+    velocity: added.velocity(at),
+  }
+
+  last_link_is_the_route(links_at(older + [added], at), link)
+  prove identical(sum_of([link]) - sum_of([]), offset)
+}
+
+pub fn state(segments: [Segment], query: Query) -> Answer<State> {
+  spec links = without_loops(links_at(segments, query.at), query.object, query.center)
+
+  // A state has just the position that `position` gives, or is refused for the same reason.
+  claim match result {
+    :found(found) => found.time == query.at
       and identical(position(segments, query), Answer.found(found.position))
       and found.velocity.is_finite()
+    :missing_link(object_top, center_top) =>
+      position(segments, query) == :missing_link(object_top, center_top)
+    :too_far => position(segments, query) is :too_far
+    :too_fast => position(segments, query) is :found(_)
   }
 
   // The velocity is added along the same links. The state is given unless either sum overflows.
   claim every up: List<Link> {
     every down: List<Link> {
       if is_route(links, query.object, query.center, up, down) {
-        if result is some(found) {
+        if result is :found(found) {
           identical(found.velocity, velocity_of(up) - velocity_of(down))
         } else {
           not (sum_of(up) - sum_of(down)).is_finite()
@@ -415,7 +433,7 @@ pub fn state(segments: [Segment], query: Query) -> State? {
 
   claim terminates
 
-  state_from(links_at(segments, query.at), query)
+  route_for(links_at(segments, query.at), query).state(query.at)
 }
 
 // The segment added last gives its object's velocity too, so a fit's velocities come back.
@@ -427,7 +445,7 @@ pub proof fn last_added_gives_the_state(older: [Segment], added: Segment, at: Ti
   claim if offset.is_finite() and velocity.is_finite() {
     identical(
       state(older + [added], Query { object: added.object, center: added.center, at }),
-      some(State { time: at, position: offset, velocity }),
+      Answer.found(State { time: at, position: offset, velocity }),
     )
   }
 

@@ -4,11 +4,11 @@ import ./samples {
   Name, Sketch, Tick, between, body, moving_piece, segment_of, segments_of, still_segment,
 }
 
-fn ask(segments: [Segment], object: Str, center: Str, tick: Int) -> Answer {
+fn ask(segments: [Segment], object: Str, center: Str, tick: Int) -> Answer<Vector> {
   position(segments, Query { object: body(object), center: body(center), at: Time(tick) })
 }
 
-fn at_x(x: F64) -> Answer { :found(vec3(x, 0.0, 0.0)) }
+fn at_x(x: F64) -> Answer<Vector> { :found(vec3(x, 0.0, 0.0)) }
 
 fn solar_system() -> List<Segment> {
   [
@@ -59,7 +59,8 @@ test "a velocity is the winning segment's, even at the edges of an override" {
     segment_of("sail", "earth", moving_piece(1_000_000, 2_000_000, -5.0)),
   ]
   states = [0, 999_999, 1_000_000, 2_000_000, 2_000_001, 4_000_000].filter_map(tick => {
-    state(segments, Query { object: body("sail"), center: body("earth"), at: Time(tick) })
+    query = Query { object: body("sail"), center: body("earth"), at: Time(tick) }
+    if state(segments, query) is :found(found) { found } else { none }
   })
 
   expect states.map(found => found.velocity.x) == [3.0, 3.0, -5.0, -5.0, 3.0, 3.0]
@@ -75,7 +76,8 @@ test "a velocity that overflows costs only the states that need it" {
   (object, center, has_state) = each(("a", "b", true), ("a", "c", false), ("c", "d", false))
   query = Query { object: body(object), center: body(center), at: Time(1) }
   expect position(segments, query) == at_x(0.0)
-  expect (state(segments, query) is not none) == has_state
+  answer = state(segments, query)
+  expect if has_state { answer is :found(_) } else { answer is :too_fast }
 }
 
 // A plain model of which links win. From the newest back, it takes each object's first link, unless
@@ -154,12 +156,13 @@ fn check_every_pair(segments: [Segment], at: Time) {
       moving = state(segments, Query { object, center, at })
       match walks_between(links, object, center)[..] {
         [] => {
-          expect answer == :missing_link(top_above(links, object), top_above(links, center))
-          expect moving is none
+          (object_top, center_top) = (top_above(links, object), top_above(links, center))
+          expect answer == :missing_link(object_top, center_top)
+          expect moving == :missing_link(object_top, center_top)
         }
         [walk] => {
           expect answer is :found(offset) and (offset - walk.offset).length() < 1e-9
-          expect moving is some(found)
+          expect moving is :found(found)
             and answer == :found(found.position)
             and (found.velocity - walk.velocity).length() < 1e-6  // These reach 10^8 km/s.
         }

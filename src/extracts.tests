@@ -6,7 +6,7 @@ fn position_bits(segments: [Segment], query: Query) -> [u64; 3]? {
 }
 
 fn state_bits(segments: [Segment], query: Query) -> List<[u64; 3]>? {
-  found = try state(segments, query)
+  :found(found) = state(segments, query) else return none
   [found.position, found.velocity].map(part => [part.x.bits(), part.y.bits(), part.z.bits()])
 }
 

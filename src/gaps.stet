@@ -1,6 +1,6 @@
 // Says which link is missing when there's no position, and when the file does have that link.
 import ./bodies { Body }
-import ./chains { Link, Query, link_at, links_at, newest, route, without_loops }
+import ./chains { Link, Query, link_at, links_at, newest, route_for }
 import ./segments { Segment }
 import ./times { Time }
 
@@ -91,8 +91,7 @@ pub fn describe(segments: [Segment], query: Query, object_top: Body, center_top:
     }
   }
 
-  nearest = without_loops(nearest_links(segments, query.at), query.object, query.center)
-  if route(nearest, query.object, query.center) is :joined(up, down) {
+  if route_for(nearest_links(segments, query.at), query) is :joined(up, down) {
     return (up + down).filter_map(link => describe_gap(segments, link.object, query.at)).join("; ")
   }
 

@@ -2,7 +2,8 @@
 part proofs/indexes
 
 import ./bodies { Body }
-import ./chains { Answer, Link, Query, State, agree_on, link_at, links_at, newest, rank }
+import ./chains { Answer, Link, Query, Route, State, agree_on, link_at, links_at, newest, rank }
+import ./pieces { Vector }
 import ./segments { Segment }
 import ./timelines { Entry, Timeline, last_entry }
 import ./times { Span, Time }
@@ -130,22 +131,29 @@ fn Index.links_for(self, query: Query) -> List<Link> {
   links
 }
 
-pub fn Index.position(self, query: Query) -> Answer {
+fn Index.route_for(self, query: Query) -> Route {
+  proved require @span.has(query.at)
+  claim if chains.route_for(links_at(@segments, query.at), query) returns whole {
+    identical(result, whole)
+  }
+
+  links = @links_for(query)
+  proof chains.routes_agree(links, links_at(@segments, query.at), query)
+  chains.route_for(links, query)
+}
+
+pub fn Index.position(self, query: Query) -> Answer<Vector> {
   proved require @span.has(query.at)
   claim identical(result, chains.position(@segments, query))
   claim terminates
 
-  links = @links_for(query)
-  proof chains.answers_agree(links, links_at(@segments, query.at), query)
-  chains.answer_from(links, query.object, query.center)
+  @route_for(query).position()
 }
 
-pub fn Index.state(self, query: Query) -> State? {
+pub fn Index.state(self, query: Query) -> Answer<State> {
   proved require @span.has(query.at)
   claim identical(result, chains.state(@segments, query))
   claim terminates
 
-  links = @links_for(query)
-  proof chains.answers_agree(links, links_at(@segments, query.at), query)
-  chains.state_from(links, query)
+  @route_for(query).state(query.at)
 }

@@ -3,7 +3,7 @@ import cli
 import io
 import system
 import ./bodies { Body, NewName }
-import ./chains { Query, State }
+import ./chains { Answer, Query, State }
 import ./fitting { Limits, Tolerance, VelocityTolerance }
 import ./gaps
 import ./indexes { Index }
@@ -242,7 +242,22 @@ fn fit(points: cli.FileOrDash, options: Fit) {
   io.write_stdout(reports.fit_summary(track, segment))
 }
 
-fn locate(index: Index, query: Query) -> Vector {
+fn found_or_refused<T>(take answer: Answer<T>, segments: [Segment], query: Query) -> T {
+  too_large = "it's too large for 64-bit numbers"
+  (quantity, reason): (Str, Text) = match take answer {
+    :found(value) => return value
+    :missing_link(object_top, center_top) =>
+      ("position", "missing link: {gaps.describe(segments, query, object_top, center_top)}")
+    :too_far => ("position", too_large)
+    :too_fast => ("velocity", too_large)
+  }
+
+  fail Failure.no_answer(
+    "no {quantity} of {query.object} from {query.center} at {query.at}: {reason}"
+  )
+}
+
+fn position_at(index: Index, query: Query) -> Vector {
   proved require index.span.has(query.at)
   claim if chains.position(index.segments, query) is :found(position) {
     succeeds and identical(result, position)
@@ -250,16 +265,18 @@ fn locate(index: Index, query: Query) -> Vector {
     fails
   }
 
-  reason = match index.position(query) {
-    :found(position) => return position
-    :missing_link(object_top, center_top) =>
-      "missing link: {gaps.describe(index.segments, query, object_top, center_top)}"
-    :too_far => "it's too large for 64-bit numbers"
+  found_or_refused(index.position(query), index.segments, query)
+}
+
+fn state_at(index: Index, query: Query) -> State {
+  proved require index.span.has(query.at)
+  claim if chains.state(index.segments, query) is :found(state) {
+    succeeds and identical(result, state)
+  } else {
+    fails
   }
 
-  fail Failure.no_answer(
-    "no position of {query.object} from {query.center} at {query.at}: {reason}"
-  )
+  found_or_refused(index.state(query), index.segments, query)
 }
 
 // Prints nothing unless every time has a position, so that a table is never quietly incomplete.
@@ -268,20 +285,18 @@ fn print_positions(segments: [Segment], object: Body, center: Body, times: [Time
 
   // The table has a row for each time, in order, with the position at that time.
   claim before io.write_stdout(text) {
-    last reports.points_csv returned rows and text == rows.bytes
+    last reports.points_csv returned table_text and text == table_text.bytes
   }
 
-  claim before reports.points_csv(points) {
-    points.size == times.size and every i, point in points {
-      point.time == times[i]
+  claim before reports.points_csv(rows) {
+    rows.size == times.size and every i, row in rows {
+      row.time == times[i]
         and identical(
-          chains.position(segments, Query { object, center, at: point.time }),
-          chains.Answer.found(point.position),
+          chains.position(segments, Query { object, center, at: times[i] }),
+          Answer.found(row.position),
         )
     }
   }
-
-  claim if succeeds { io.write_stdout returned _ }
 
   // The table is written whenever every time has a position, and it's all that's printed.
   claim if (every at in times {
@@ -290,61 +305,50 @@ fn print_positions(segments: [Segment], object: Body, center: Body, times: [Time
     io.write_stdout.calls.size == 1
   }
 
+  claim if succeeds { io.write_stdout returned _ }
   claim never uses Stdout except [io.write_stdout]
 
   index = Index.of(segments, Span.around(times))
-  points = times.map(at => tracks.Point {
+  rows = times.map(at => tracks.Point {
     time: at,
-    position: locate(index, Query { object, center, at }),
+    position: position_at(index, Query { object, center, at }),
   })
 
-  io.write_stdout(reports.points_csv(points))
+  io.write_stdout(reports.points_csv(rows))
 }
 
-fn state_at(index: Index, query: Query) -> State {
-  proved require index.span.has(query.at)
-  claim if chains.state(index.segments, query) is some(state) {
-    succeeds and identical(result, state)
-  } else {
-    fails
-  }
-
-  if index.state(query) is some(state) { return state }
-
-  // Where there's no position, this fails just as that command does.
-  _ = locate(index, query)
-  reason = "it's too large for 64-bit numbers"
-  fail Failure.no_answer(
-    "no velocity of {query.object} from {query.center} at {query.at}: {reason}"
-  )
-}
-
+// This makes the same claims as `print_positions`, with a state in place of each position.
 fn print_states(segments: [Segment], object: Body, center: Body, times: [Time]) {
   proved require not times.is_empty()
 
   // The table has a row for each time, in order, with the state at that time.
   claim before io.write_stdout(text) {
-    last reports.states_csv returned rows and text == rows.bytes
+    last reports.states_csv returned table_text and text == table_text.bytes
   }
 
-  claim before reports.states_csv(states) {
-    states.size == times.size and every i, state in states {
-      identical(chains.state(segments, Query { object, center, at: times[i] }), some(state))
+  claim before reports.states_csv(rows) {
+    rows.size == times.size and every i, row in rows {
+      row.time == times[i]
+        and identical(
+          chains.state(segments, Query { object, center, at: times[i] }),
+          Answer.found(row),
+        )
     }
   }
 
-  claim if succeeds { io.write_stdout returned _ }
-
   // The table is written whenever every time has a state, and it's all that's printed.
-  claim if times.all(at => chains.state(segments, Query { object, center, at }) is not none) {
+  claim if (every at in times {
+    chains.state(segments, Query { object, center, at }) returns :found(_)
+  }) {
     io.write_stdout.calls.size == 1
   }
 
+  claim if succeeds { io.write_stdout returned _ }
   claim never uses Stdout except [io.write_stdout]
 
   index = Index.of(segments, Span.around(times))
-  states = times.map(at => state_at(index, Query { object, center, at }))
-  io.write_stdout(reports.states_csv(states))
+  rows = times.map(at => state_at(index, Query { object, center, at }))
+  io.write_stdout(reports.states_csv(rows))
 }
 
 fn merge(files: [cli.File], options: Merge) {

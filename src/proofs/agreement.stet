@@ -99,15 +99,10 @@ proof fn route_is_shared(one: [Link], other: [Link], object: Body, center: Body)
   }
 }
 
-pub proof fn answers_agree(one: List<Link>, other: List<Link>, query: Query) {
+pub proof fn routes_agree(one: List<Link>, other: List<Link>, query: Query) {
   require agree_upward(one, other), agree_in_order(one, other)
   require agree_on(one, other, query.object), agree_on(one, other, query.center)
-  claim identical(
-    answer_from(one, query.object, query.center),
-    answer_from(other, query.object, query.center),
-  )
-
-  claim identical(state_from(one, query), state_from(other, query))
+  claim identical(route_for(one, query), route_for(other, query))
 
   prove agree_upward(other, one) and agree_in_order(other, one)
 
