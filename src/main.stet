@@ -5,11 +5,11 @@ import system
 import ./bodies { Body, NewName }
 import ./chains { Answer, Query, State }
 import ./fitting { Limits, Tolerance, VelocityTolerance }
-import ./gaps
 import ./indexes { Index }
 import ./least_squares { Degree }
 import ./pieces { Vector }
 import ./ranges { Range }
+import ./refusals { Refusal }
 import ./reports
 import ./segment_file { Unreadable }
 import ./segments { Segment }
@@ -115,9 +115,6 @@ Fit is cli.Cli {
   velocity_tolerance as "--velocity-tolerance KM/S"
 }
 
-// `no_answer` means that the input was sound, but doesn't allow what was asked.
-type Failure = no_answer(Text) | bad_file(Text)
-
 // A stored file only ever changes by having segments added. `save_new` replaces nothing.
 claim never uses files except [files.read, add_segments, io.save_new]
 
@@ -129,15 +126,13 @@ fn load(file: cli.File) -> List<Segment> {
   }
 
   segment_file.decode(io.read(file.path())) catch Unreadable(e) {
-    fail Failure.bad_file("{file.text()}: {e}")
+    fail refusals.bad_file(file.text(), "{e}")
   }
 }
 
 // Adding a file to itself would let its old segments override one that another run just added.
 fn refuse_same_file(source: cli.File, into: cli.File) {
-  if io.is_same_file(source.path(), into.path()) {
-    fail Failure.bad_file("{source.text()}: a file can't be merged into itself")
-  }
+  if io.is_same_file(source.path(), into.path()) { fail refusals.merged_into_itself(source.text()) }
 }
 
 // This is the only way that an existing file changes. Runs take turns, and each is all or nothing.
@@ -160,7 +155,7 @@ fn add_segments(file: cli.File, added: [Segment], sources: [cli.File]) {
 
     segment_file.appended(saved, added)
   }) catch Unreadable(e) {
-    fail Failure.bad_file("{file.text()}: {e}")
+    fail refusals.bad_file(file.text(), "{e}")
   }
 }
 
@@ -220,9 +215,9 @@ fn fit(points: cli.FileOrDash, options: Fit) {
   claim after reports.fit_warning(_, _, _) returned some(_) { Log.line called }
 
   contents = io.reader_or_stdin(points.path()).read_all()
-  text = contents.utf8() else fail Failure.bad_file("{points.text()}: it isn't UTF-8 text")
+  text = contents.utf8() else fail refusals.not_text(points.text())
   track = tracks.parse(text, with_velocities: options.velocity_tolerance is not none) catch e {
-    fail Failure.bad_file("{points.text()}: {e}")
+    fail refusals.bad_file(points.text(), "{e}")
   }
 
   limits = Limits {
@@ -232,7 +227,7 @@ fn fit(points: cli.FileOrDash, options: Fit) {
   }
 
   (object, center) = (Body.named(options.object), Body.named(options.center))
-  segment = fitting.fit(object, center, track, limits) catch e { fail Failure.no_answer("{e}") }
+  segment = fitting.fit(object, center, track, limits) catch e { fail refusals.no_answer("{e}") }
 
   add_segments(options.into, [segment], sources: [])
   if reports.fit_warning(track, segment, limits) is some(warning) {
@@ -240,21 +235,6 @@ fn fit(points: cli.FileOrDash, options: Fit) {
   }
 
   io.write_stdout(reports.fit_summary(track, segment))
-}
-
-fn found_or_refused<T>(take answer: Answer<T>, segments: [Segment], query: Query) -> T {
-  too_large = "it's too large for 64-bit numbers"
-  (quantity, reason): (Str, Text) = match take answer {
-    :found(value) => return value
-    :missing_link(object_top, center_top) =>
-      ("position", "missing link: {gaps.describe(segments, query, object_top, center_top)}")
-    :too_far => ("position", too_large)
-    :too_fast => ("velocity", too_large)
-  }
-
-  fail Failure.no_answer(
-    "no {quantity} of {query.object} from {query.center} at {query.at}: {reason}"
-  )
 }
 
 fn position_at(index: Index, query: Query) -> Vector {
@@ -265,7 +245,7 @@ fn position_at(index: Index, query: Query) -> Vector {
     fails
   }
 
-  found_or_refused(index.position(query), index.segments, query)
+  refusals.found_or_refused(index.position(query), index.segments, query)
 }
 
 fn state_at(index: Index, query: Query) -> State {
@@ -276,7 +256,7 @@ fn state_at(index: Index, query: Query) -> State {
     fails
   }
 
-  found_or_refused(index.state(query), index.segments, query)
+  refusals.found_or_refused(index.state(query), index.segments, query)
 }
 
 // Prints nothing unless every time has a position, so that a table is never quietly incomplete.
@@ -417,9 +397,7 @@ fn extract(file: cli.File, options: Extract) {
   selection = Selection { object: options.object, center: options.center }
   parts = selections.select(segments, range, selection)
   if parts.is_empty() {
-    fail Failure.no_answer(
-      "{file.text()} has {reports.nothing_to_take(segments, range, selection)}"
-    )
+    fail refusals.nothing_to_take(file.text(), segments, range, selection)
   }
 
   io.save_new(options.out.path(), segment_file.encode(parts))
@@ -474,8 +452,7 @@ fn main() -> u8 {
   command = cli.read<Command>("sail", reject_repeats: true) catch e { return cli.report(e) }
   run(command) catch e {
     return match e {
-      Failure(:no_answer(message)) => report(1, message)
-      Failure(:bad_file(message)) => report(2, message)
+      Refusal(refusal) => report(refusal.exit_code, refusal.message)
       io.Error(reason) => report(2, "{reason.unquoted()}")
     }
   }

@@ -6,7 +6,6 @@ import ./estimates { estimate }
 import ./fitting { Limits }
 import ./pieces { distance }
 import ./segments { Segment }
-import ./selections { Selection }
 import ./times { Span, Time }
 import ./tracks { Point, Track }
 
@@ -87,22 +86,6 @@ pub fn listing(segments: [Segment]) -> Text {
   }
 
   unicode.format_table(rows, [:right, :left, :left, :left, :left, :right])
-}
-
-// Says what an empty extract was asked for.
-pub fn nothing_to_take(segments: [Segment], range: Span, selection: Selection) -> Text {
-  var text = "nothing from {range.start} to {range.end}"
-  if selection.object is some(object) { text.add(" for {object}") }
-  if selection.center is some(center) { text.add(" that's measured from {center}") }
-
-  // Without this, the message would seem to be at odds with the file's listing.
-  has_match = segments.any(segment => {
-    selection.matches(segment.object, segment.center) and segment.span.overlap(range) is not none
-  })
-
-  if has_match { text.add(", except what newer segments override") }
-
-  text
 }
 
 // Numbers have all the digits that it takes to read them back exactly.
