@@ -11,9 +11,10 @@ import ./pieces { Vector }
 import ./ranges { Range }
 import ./refusals { Refusal }
 import ./reports
-import ./segment_file { Unreadable }
+import ./segment_file
 import ./segments { Segment }
 import ./selections { Selection }
+import ./storage { add_segments, load }
 import ./times { Span, Time }
 import ./tracks
 
@@ -118,47 +119,6 @@ Fit is cli.Cli {
 // A stored file only ever changes by having segments added. `save_new` replaces nothing.
 claim never uses files except [files.read, add_segments, io.save_new]
 
-fn load(file: cli.File) -> List<Segment> {
-  claim if succeeds {
-    last io.read(path, _) returned contents
-      and path == file.path()
-      and identical(result, segment_file.decode(contents))
-  }
-
-  segment_file.decode(io.read(file.path())) catch Unreadable(e) {
-    fail refusals.bad_file(file.text(), "{e}")
-  }
-}
-
-// Adding a file to itself would let its old segments override one that another run just added.
-fn refuse_same_file(source: cli.File, into: cli.File) {
-  if io.is_same_file(source.path(), into.path()) { fail refusals.merged_into_itself(source.text()) }
-}
-
-// This is the only way that an existing file changes. Runs take turns, and each is all or nothing.
-// `sources` are the segment files that `added` was read from.
-fn add_segments(file: cli.File, added: [Segment], sources: [cli.File]) {
-  claim never uses files except [files.read, io.update]
-  claim before io.update(path, _, _, _) { path == file.path() and not io.update called }
-  claim if succeeds { io.update returned _ }
-
-  io.update(file.path(), saved => {
-    claim if succeeds { result == segment_file.appended(saved, added) }
-
-    // Every save puts a new file at the name, so a comparison is only sure during this run's turn.
-    for source in sources {
-      refuse_same_file(source, file)
-
-      // If both have been removed, they may have been one file.
-      if saved is none and io.stat(source.path()) is none { fail io.error(source.path(), :missing) }
-    }
-
-    segment_file.appended(saved, added)
-  }) catch Unreadable(e) {
-    fail refusals.bad_file(file.text(), "{e}")
-  }
-}
-
 fn fit(points: cli.FileOrDash, options: Fit) {
   // The table is all that was read, and its velocities count just when they have a tolerance.
   claim before tracks.parse(table_text, with_velocities) {
@@ -229,7 +189,7 @@ fn fit(points: cli.FileOrDash, options: Fit) {
   (object, center) = (Body.named(options.object), Body.named(options.center))
   segment = fitting.fit(object, center, track, limits) catch e { fail refusals.no_answer("{e}") }
 
-  add_segments(options.into, [segment], sources: [])
+  add_segments(options.into, [segment])
   if reports.fit_warning(track, segment, limits) is some(warning) {
     Log.line("sail: warning: {system.unquoted_line(warning)}")
   }
@@ -331,15 +291,32 @@ fn print_states(segments: [Segment], object: Body, center: Body, times: [Time]) 
   io.write_stdout(reports.states_csv(rows))
 }
 
+// Adding a file to itself would let its old segments override one that another run just added.
+fn refuse_same_file(source: cli.File, into: cli.File) {
+  if io.is_same_file(source.path(), into.path()) { fail refusals.merged_into_itself(source.text()) }
+}
+
+// This is for the run's own turn to save. At any other time, another run's save can hide a merge
+// into itself: it may make the file just after the paths are compared, or put a new file at the
+// name between looking up one path and the other, so that they seem to differ.
+fn check_in_turn(sources: [cli.File], into: cli.File, is_into_missing: Bool) {
+  for source in sources {
+    refuse_same_file(source, into)
+
+    // Taking turns doesn't stop someone from removing the file after this run has read it. Two
+    // paths that lead nowhere never compare as the same, though they may have been one file.
+    if is_into_missing and io.stat(source.path()) is none { fail io.error(source.path(), :missing) }
+  }
+}
+
 fn merge(files: [cli.File], options: Merge) {
   // Each file is read in turn, and all their segments are added in that order.
   claim before load(file) {
     load.calls.size < files.size and file.path() == files[load.calls.size].path()
   }
 
-  claim before add_segments(file, added, sources) {
+  claim before add_segments(file, added, _) {
     file.path() == options.into.path()
-      and identical(sources, files)
       and load.calls.size == files.size
       and load never failed
       and identical(added, load.calls.flat_map(call => call.result else [])[..])
@@ -347,14 +324,22 @@ fn merge(files: [cli.File], options: Merge) {
 
   claim if succeeds { add_segments.calls.size == 1 and add_segments returned _ }
 
+  // Every one of the files is compared with the one that's saved.
+  claim before check_in_turn(sources, into, _) {
+    identical(sources, files) and into.path() == options.into.path()
+  }
+
+  claim if succeeds { check_in_turn returned _ }
+
   var added = List<Segment>()
   for file in files {
-    // `add_segments` has the last word, but a save meanwhile would part two hard links.
+    // Two hard links have to be caught before the file is read. If another run saved a correction
+    // after that, it would part them, and the check in this run's turn would see two files.
     refuse_same_file(file, options.into)
     added.append(load(file))
   }
 
-  add_segments(options.into, added, sources: files)
+  add_segments(options.into, added, is_missing => check_in_turn(files, options.into, is_missing))
 }
 
 fn extract(file: cli.File, options: Extract) {
