@@ -120,6 +120,31 @@ fn row_with_line_break(text: Str) -> Int? {
   }
 }
 
+const trimmed = csv.RecordOptions { trim_cells: true }
+
+fn add_point(edit points: List<Point>, row: Row, line: Int) {
+  position = vec3(row.x, row.y, row.z)
+  if not position.is_finite() { fail BadTable.not_finite(line) }
+  if points.last() is some(previous) and row.time <= previous.time {
+    fail BadTable.out_of_order(line)
+  }
+
+  points.push(Point { time: row.time, position })
+}
+
+fn add_state(edit points: List<Point>, edit velocities: List<Vector>, reader: csv.Reader) {
+  row = reader.decode<StateRow>(trimmed) catch e {
+    // The row is refused either way, but any fault in its point is the one to report.
+    add_point(edit points, reader.decode<Row>(trimmed), reader.line)
+    fail e
+  }
+
+  add_point(edit points, Row { time: row.time, x: row.x, y: row.y, z: row.z }, reader.line)
+  velocity = vec3(row.vx, row.vy, row.vz)
+  if not velocity.is_finite() { fail BadTable.velocity_not_finite(reader.line) }
+  velocities.push(velocity)
+}
+
 // Reads CSV with the columns time, x, y and z, in any order, and vx, vy and vz if they're asked
 // for. Other columns are ignored.
 pub fn parse(text: Str, with_velocities: Bool = false) -> Track {
@@ -128,19 +153,10 @@ pub fn parse(text: Str, with_velocities: Bool = false) -> Track {
   var reader = csv.named_reader(text, ','), points = List<Point>(), velocities = List<Vector>()
   reader.rename_columns(name => name.trim().lower_ascii())
   while reader.next() {
-    row = reader.decode<Row>(csv.RecordOptions { trim_cells: true })
-    position = vec3(row.x, row.y, row.z)
-    if not position.is_finite() { fail BadTable.not_finite(reader.line) }
-    if points.last() is some(previous) and row.time <= previous.time {
-      fail BadTable.out_of_order(reader.line)
-    }
-
-    points.push(Point { time: row.time, position })
     if with_velocities {
-      cells = reader.decode<StateRow>(csv.RecordOptions { trim_cells: true })
-      velocity = vec3(cells.vx, cells.vy, cells.vz)
-      if not velocity.is_finite() { fail BadTable.velocity_not_finite(reader.line) }
-      velocities.push(velocity)
+      add_state(edit points, edit velocities, reader)
+    } else {
+      add_point(edit points, reader.decode<Row>(trimmed), reader.line)
     }
   }
 

@@ -59,6 +59,17 @@ test "velocities that are asked for need their columns" {
     == "vx: there's no column with this name, on line 2"
 }
 
+test "a fault in a point is reported before one in its velocity, and in the same words" {
+  text = each(
+    "{first_states}n/a,1970-01-03,n/a,2,3,6,7",
+    "{first_states}n/a,1970-01-03,inf,2,3,6,7",
+    "{first_states}n/a,1970-01-01,1,2,3,6,7",
+    "time,x,y,vx,vy,vz\n1970-01-03,1,2,6,7,8",
+  )
+  expect complaint(text) != "accepted"
+  expect complaint(text, with_velocities: true) == complaint(text)
+}
+
 table Mark | text: Str {
   quote    | "\""
   comma    | ","
