@@ -38,20 +38,19 @@ pub fn smallest_velocity_tolerance(track: Track) -> F64 {
   over_power_of_ten(track.largest_rate(), 12)
 }
 
-pub data BelowLimit { smallest: F64 }
+// What a tolerance is for.
+pub table Quantity | tolerance_name: Str  | unit: Str {
+  position         | "tolerance"          | "km"
+  velocity         | "velocity tolerance" | "km/s"
+}
+
+pub data BelowLimit { quantity: Quantity, smallest: F64 }
 
 pub BelowLimit is Shown {
   // The number has all its digits, so that it passes when it's typed back.
   fn text(self) -> Text {
-    "the tolerance is too fine: the smallest that this table allows is {@smallest} km"
-  }
-}
-
-pub data VelocityBelowLimit { smallest: F64 }
-
-pub VelocityBelowLimit is Shown {
-  fn text(self) -> Text {
-    "the velocity tolerance is too fine: the smallest that this table allows is {@smallest} km/s"
+    limit = "{@smallest} {@quantity.unit}"
+    "the {@quantity.tolerance_name} is too fine: the smallest that this table allows is {limit}"
   }
 }
 
@@ -189,7 +188,9 @@ pub fn fit(object: Body, center: Body, track: Track, limits: Limits) -> Segment 
   claim if succeeds { result.object == object and result.center == center }
   claim if succeeds { is_fit(result, track, limits.tolerance) }
   claim if succeeds { limits.tolerance >= smallest_tolerance(track) }
-  claim if limits.tolerance >= smallest_tolerance(track) { never fails BelowLimit }
+  claim if limits.tolerance >= smallest_tolerance(track) {
+    never fails BelowLimit { quantity: :position, .. }
+  }
 
   spec is_velocity_allowed = if limits.velocity_tolerance is some(given) {
     given >= smallest_velocity_tolerance(track)
@@ -198,16 +199,16 @@ pub fn fit(object: Body, center: Body, track: Track, limits: Limits) -> Segment 
   }
 
   claim if succeeds { is_velocity_allowed }
-  claim if is_velocity_allowed { never fails VelocityBelowLimit }
+  claim if is_velocity_allowed { never fails BelowLimit { quantity: :velocity, .. } }
   claim if succeeds and limits.velocity_tolerance is some(given) {
     is_velocity_fit(result, track, given)
   }
 
   smallest = smallest_tolerance(track)
-  if not (limits.tolerance >= smallest) { fail BelowLimit { smallest } }
+  if not (limits.tolerance >= smallest) { fail BelowLimit { quantity: :position, smallest } }
   if limits.velocity_tolerance is some(given) {
     limit = smallest_velocity_tolerance(track)
-    if not (given >= limit) { fail VelocityBelowLimit { smallest: limit } }
+    if not (given >= limit) { fail BelowLimit { quantity: :velocity, smallest: limit } }
   }
 
   span = track.span_between(0, track.points.size - 1)

@@ -37,14 +37,14 @@ test "a span is divided at a sharp turn" {
 
 test "a tolerance that's finer than rounding is refused, even if the points can be hit exactly" {
   track = track_of(List.filled_by(50, i => i * 10), orbit)
-  expect fit_sail(track, 1e-20) fails BelowLimit { .. }
+  expect fit_sail(track, 1e-20) fails BelowLimit { quantity: :position, .. }
 }
 
 test "a tolerance that rounding alone breaks is refused" {
   lopsided = track_of([0, 10], tick => vec3(if tick == 0 { 1e9 } else { 1e-9 }, 0.0, 0.0))
-  expect fit_sail(lopsided, 1e-20) fails BelowLimit { .. }
+  expect fit_sail(lopsided, 1e-20) fails BelowLimit { quantity: :position, .. }
   huge = track_of([-1, 1], tick => vec3(F64(tick) * F64.max_value(), 0.0, 0.0))
-  expect fit_sail(huge, 1.0) fails BelowLimit { .. }
+  expect fit_sail(huge, 1.0) fails BelowLimit { quantity: :position, .. }
   expect fit_sail(huge, 1e294) fails TooPrecise { .. }
 }
 
@@ -151,7 +151,7 @@ test "a velocity's error is its length, and not its largest part" {
 test "a velocity tolerance that's too fine is refused" {
   points = track_of([0, 7], orbit).points
   moving = try Track.of(points, [vec3(1.0, 2.0, 3.0), vec3(0.0, -30.0, 29.0)])
-  expect fit_states(moving, 2.9e-11) fails VelocityBelowLimit { .. }
+  expect fit_states(moving, 2.9e-11) fails BelowLimit { quantity: :velocity, .. }
 
   // This is above the limit, but a leap's rounding swamps the crawl at its ends.
   crawling = try Track.of(points, List.filled(2, vec3(0.0, 0.0, 1e-40)))
