@@ -2,7 +2,7 @@
 // points could swing far off between them, wherever they're sparse, bunched or turn sharply.
 import ./pieces { Vector, distance }
 import ./times { Time, seconds_between }
-import ./tracks { Point, Track }
+import ./tracks { Point, Track, Velocities }
 
 // The highest degree of the polynomials that an estimate tries.
 const max_degree = 12
@@ -80,16 +80,16 @@ fn from_positions(track: Track, before: Int, at: Time) -> Estimate {
 }
 
 // This is Hermite interpolation.
-fn from_states(track: Track, before: Int, at: Time) -> Estimate {
+fn from_states(track: Track, velocities: Velocities, before: Int, at: Time) -> Estimate {
   low = max(before - max_degree / 2, 0)
   high = min(before + max_degree / 2, track.points.size - 1)
   doubled = List.filled_by(2 * (high - low + 1), i => track.points[low + i / 2])
-  steadiest_guess(doubled, track.velocities[low..=high], 2 * (before - low), at)
+  steadiest_guess(doubled, velocities.values[low..=high], 2 * (before - low), at)
 }
 
 // Whether the positions around a row suggest the velocity that it has. They suggest the slope that
 // the chords to its neighbors tend to, so that's estimated as a position is.
-fn suits_positions(track: Track, row: Int, velocity_tolerance: F64) -> Bool {
+fn suits_positions(track: Track, velocities: Velocities, row: Int) -> Bool {
   if track.points.size == 2 { return false }
 
   here = track.points[row]
@@ -101,22 +101,21 @@ fn suits_positions(track: Track, row: Int, velocity_tolerance: F64) -> Bool {
   })
 
   tangent = steadiest_guess(chords, [], (row - low - 1).clamp(0, chords.size - 2), here.time)
-  distance(tangent.position, track.velocities[row]) <= velocity_tolerance + tangent.uncertainty
+  distance(tangent.position, velocities.values[row]) <= velocities.tolerance + tangent.uncertainty
 }
 
-// The track's velocities are only used if they have a tolerance.
-pub fn estimate(track: Track, at: Time, velocity_tolerance: F64? = none) -> Estimate {
+pub fn estimate(track: Track, at: Time) -> Estimate {
   require track.points[0].time <= at < track.points[track.points.size - 1].time
 
   before = track.points.partition_point(point => point.time <= at) - 1
   plain = from_positions(track, before, at)
-  allowed = velocity_tolerance else return plain
-  steered = from_states(track, before, at)
+  velocities = track.velocities else return plain
+  steered = from_states(track, velocities, before, at)
 
   // Following every velocity exactly magnifies rounding across a long gap. So the positions alone
   // are used where they give a surer path, so long as that has the right velocities at both ends.
   is_plain_better = plain.uncertainty < steered.uncertainty
-    and suits_positions(track, before, allowed)
-    and suits_positions(track, before + 1, allowed)
+    and suits_positions(track, velocities, before)
+    and suits_positions(track, velocities, before + 1)
   if is_plain_better { plain } else { steered }
 }

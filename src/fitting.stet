@@ -6,20 +6,13 @@ import ./least_squares { Degree, Target, VelocityTarget, shortest_series }
 import ./pieces { Piece, distance }
 import ./segments { Segment }
 import ./times { Span, Time }
-import ./tracks { Track }
+import ./tracks { Track, Velocities }
 
 // In kilometers.
 pub type Tolerance = F64 where it > 0.0 and it.is_finite(), "has to be a distance above 0"
 
-// In kilometers per second.
-pub type VelocityTolerance = F64 where it > 0.0 and it.is_finite(), "has to be a speed above 0"
-
-// Without a velocity tolerance, a track's velocities play no part.
-pub data Limits {
-  tolerance: Tolerance,
-  max_degree: Degree,
-  velocity_tolerance: VelocityTolerance? = none,
-}
+// A tolerance for velocities comes with them, in the track.
+pub data Limits { tolerance: Tolerance, max_degree: Degree }
 
 // This moves the decimal point, since a division can round above the tolerance that a user types
 // for the same number, as 1124.9 / 1e15 does for 1.1249e-12.
@@ -32,10 +25,11 @@ fn over_power_of_ten(number: F64, power: Int) -> F64 {
 // their points, and the short ones that happen to hit them can be far off in between.
 pub fn smallest_tolerance(track: Track) -> F64 { over_power_of_ten(track.largest_coordinate(), 15) }
 
-pub fn smallest_velocity_tolerance(track: Track) -> F64 {
-  require not track.velocities.is_empty()
+pub fn smallest_velocity_tolerance(velocities: Velocities) -> F64 {
+  proved require velocities.values.size > 0
+    and every value in velocities.values { value.is_finite() }
 
-  over_power_of_ten(track.largest_rate(), 12)
+  over_power_of_ten(velocities.largest_rate(), 12)
 }
 
 // What a tolerance is for.
@@ -72,24 +66,22 @@ spec fn fits(piece: Piece, track: Track, tolerance: F64) -> Bool {
   }
 }
 
-spec fn fits_velocities(
-  piece: Piece,
-  track: Track,
-  velocity_tolerance: VelocityTolerance?,
-) -> Bool {
-  every i, velocity in track.velocities {
-    if velocity_tolerance is some(allowed) and piece.span.has(track.points[i].time) {
-      distance(piece.velocity(track.points[i].time), velocity) <= allowed
+spec fn fits_velocities(piece: Piece, track: Track) -> Bool {
+  if track.velocities is some(given) {
+    every i, velocity in given.values {
+      if piece.span.has(track.points[i].time) {
+        distance(piece.velocity(track.points[i].time), velocity) <= given.tolerance
+      }
     }
   }
 }
 
-fn velocity_targets(track: Track, first: Int, last: Int, limits: Limits) -> List<VelocityTarget> {
-  allowance = limits.velocity_tolerance else return []
+fn velocity_targets(track: Track, first: Int, last: Int) -> List<VelocityTarget> {
+  velocities = track.velocities else return []
   List.filled_by(last - first + 1, i => VelocityTarget {
     time: track.points[first + i].time,
-    velocity: track.velocities[first + i],
-    allowance,
+    velocity: velocities.values[first + i],
+    allowance: velocities.tolerance,
   })
 }
 
@@ -100,7 +92,7 @@ fn guides(track: Track, span: Span, limits: Limits) -> List<Estimate> {
   List.filled_by(count, node => {
     share = (1.0 - (pi * (F64(node) + 0.5) / F64(count)).cos()) / 2.0
     offset = (share * F64(length)).floor().to_int(0, length - 1) else panic("a share is below 1")
-    estimate(track, Time(Int(span.start) + offset), limits.velocity_tolerance)
+    estimate(track, Time(Int(span.start) + offset))
   })
 }
 
@@ -108,13 +100,13 @@ fn guides(track: Track, span: Span, limits: Limits) -> List<Estimate> {
 fn fit_piece(track: Track, first: Int, last: Int, limits: Limits) -> Piece? {
   require 0 <= first < last < track.points.size
   claim if result is some(piece) { fits(piece, track, limits.tolerance) }
-  claim if result is some(piece) { fits_velocities(piece, track, limits.velocity_tolerance) }
+  claim if result is some(piece) { fits_velocities(piece, track) }
 
   targets = track.points[first..=last].map(point => {
     Target { time: point.time, position: point.position, allowance: limits.tolerance }
   })
 
-  velocities = velocity_targets(track, first, last, limits)
+  velocities = velocity_targets(track, first, last)
   span = track.span_between(first, last)
   estimates = guides(track, span, limits)
   var slack: F64 = limits.tolerance
@@ -139,8 +131,7 @@ fn fit_piece(track: Track, first: Int, last: Int, limits: Limits) -> Piece? {
 fn fit_pieces(track: Track, limits: Limits) -> List<Piece> {
   claim if succeeds {
     every piece in result {
-      fits(piece, track, limits.tolerance)
-        and fits_velocities(piece, track, limits.velocity_tolerance)
+      fits(piece, track, limits.tolerance) and fits_velocities(piece, track)
     }
   }
 
@@ -155,7 +146,7 @@ fn fit_pieces(track: Track, limits: Limits) -> List<Piece> {
     } else {
       fail TooPrecise {
         span: track.span_between(first, last),
-        has_velocities: limits.velocity_tolerance is not none,
+        has_velocities: track.velocities is not none,
       }
     }
   }
@@ -176,15 +167,14 @@ pub spec fn is_fit(segment: Segment, track: Track, tolerance: F64) -> Bool {
 
 // Every point has a velocity, which comes back within the tolerance.
 pub spec fn is_velocity_fit(segment: Segment, track: Track, tolerance: F64) -> Bool {
-  track.velocities.size == track.points.size and every i, point in track.points {
+  track.velocities is some(given) and every i, point in track.points {
     segment.span.has(point.time)
-      and distance(segment.velocity(point.time), track.velocities[i]) <= tolerance
+      and distance(segment.velocity(point.time), given.values[i]) <= tolerance
   }
 }
 
 pub fn fit(object: Body, center: Body, track: Track, limits: Limits) -> Segment {
   require object != center
-  require limits.velocity_tolerance is none or not track.velocities.is_empty()
   claim if succeeds { result.object == object and result.center == center }
   claim if succeeds { is_fit(result, track, limits.tolerance) }
   claim if succeeds { limits.tolerance >= smallest_tolerance(track) }
@@ -192,23 +182,23 @@ pub fn fit(object: Body, center: Body, track: Track, limits: Limits) -> Segment 
     never fails BelowLimit { quantity: :position, .. }
   }
 
-  spec is_velocity_allowed = if limits.velocity_tolerance is some(given) {
-    given >= smallest_velocity_tolerance(track)
+  spec is_velocity_allowed = if track.velocities is some(given) {
+    given.tolerance >= smallest_velocity_tolerance(given)
   } else {
     true
   }
 
   claim if succeeds { is_velocity_allowed }
   claim if is_velocity_allowed { never fails BelowLimit { quantity: :velocity, .. } }
-  claim if succeeds and limits.velocity_tolerance is some(given) {
-    is_velocity_fit(result, track, given)
+  claim if succeeds and track.velocities is some(given) {
+    is_velocity_fit(result, track, given.tolerance)
   }
 
   smallest = smallest_tolerance(track)
   if not (limits.tolerance >= smallest) { fail BelowLimit { quantity: :position, smallest } }
-  if limits.velocity_tolerance is some(given) {
-    limit = smallest_velocity_tolerance(track)
-    if not (given >= limit) { fail BelowLimit { quantity: :velocity, smallest: limit } }
+  if track.velocities is some(given) {
+    limit = smallest_velocity_tolerance(given)
+    if not (given.tolerance >= limit) { fail BelowLimit { quantity: :velocity, smallest: limit } }
   }
 
   span = track.span_between(0, track.points.size - 1)

@@ -1,6 +1,8 @@
 import vectors { vec3 }
 import ./pieces { Vector }
-import ./samples { body, circle, moving_track, orbit, second, track_of }
+import ./samples {
+  body, circle, moving_track, orbit, second, track_of, with_velocities, without_velocities,
+}
 import ./times { Time }
 import ./tracks { Point }
 
@@ -107,18 +109,6 @@ test "a degree that's too low for the tolerance still bends with the path" {
   }
 }
 
-fn fit_states(
-  track: Track,
-  velocity_tolerance: VelocityTolerance,
-  max_degree: Degree = 12,
-) -> Segment {
-  fit(body("sail"), body("earth"), track, Limits {
-    tolerance: 0.001,
-    max_degree,
-    velocity_tolerance,
-  })
-}
-
 type CubicOrMore = Int where 3 <= it <= 32
 
 test "any velocities can be fitted too, however little they suit their points" (
@@ -132,7 +122,7 @@ test "any velocities can be fitted too, however little they suit their points" (
     velocities.push(vec3(F64(vx), F64(vy), F64(vz)))
   }
 
-  segment = fit_states(try Track.of(points, velocities), 0.001, max_degree)
+  segment = fit_sail(with_velocities(points, velocities, 0.001), 0.001, max_degree)
   for i, point in points {
     expect (segment.position(point.time) - point.position).length() <= 0.001
     expect (segment.velocity(point.time) - velocities[i]).length() <= 0.001
@@ -144,18 +134,18 @@ test "any velocities can be fitted too, however little they suit their points" (
 test "a velocity's error is its length, and not its largest part" {
   still = track_of([0, 10], _ => vec3(0.0, 0.0, 0.0))
   drift = vec3(0.9, 0.9, 0.9)
-  segment = fit_states(try Track.of(still.points, [drift, drift]), 1.0)
+  segment = fit_sail(with_velocities(still.points, [drift, drift], 1.0), 0.001)
   expect (segment.velocity(Time(0)) - drift).length() <= 1.0
 }
 
 test "a velocity tolerance that's too fine is refused" {
   points = track_of([0, 7], orbit).points
-  moving = try Track.of(points, [vec3(1.0, 2.0, 3.0), vec3(0.0, -30.0, 29.0)])
-  expect fit_states(moving, 2.9e-11) fails BelowLimit { quantity: :velocity, .. }
+  moving = with_velocities(points, [vec3(1.0, 2.0, 3.0), vec3(0.0, -30.0, 29.0)], 2.9e-11)
+  expect fit_sail(moving, 0.001) fails BelowLimit { quantity: :velocity, .. }
 
   // This is above the limit, but a leap's rounding swamps the crawl at its ends.
-  crawling = try Track.of(points, List.filled(2, vec3(0.0, 0.0, 1e-40)))
-  expect fit_states(crawling, 1e-50) fails TooPrecise { has_velocities: true, .. }
+  crawling = with_velocities(points, List.filled(2, vec3(0.0, 0.0, 1e-40)), 1e-50)
+  expect fit_sail(crawling, 0.001) fails TooPrecise { has_velocities: true, .. }
 }
 
 fn stray_from_circle(segment: Segment) -> F64 {
@@ -169,8 +159,8 @@ fn stray_from_circle(segment: Segment) -> F64 {
 
 test "velocities hold a sparse circle within 20 meters all day" {
   track = moving_track(97, 900, circle)
-  expect stray_from_circle(fit_sail(track, 0.001)) > 20.0
-  expect stray_from_circle(fit_states(track, 1e-6, each(7, 12, 32))) < 0.02
+  expect stray_from_circle(fit_sail(without_velocities(track), 0.001)) > 20.0
+  expect stray_from_circle(fit_sail(track, 0.001, each(7, 12, 32))) < 0.02
 }
 
 test "a burn between two rows doesn't bend the path between any others" {
@@ -178,7 +168,7 @@ test "a burn between two rows doesn't bend the path between any others" {
     (vec3(F64((t - 550).abs()), F64(t), 0.0), vec3(F64((t - 550).sign()), 1.0, 0.0))
   })
 
-  segment = fit_states(track, 1e-6)
+  segment = fit_sail(track, 0.001)
   for t in 0..=1100 {
     allowed = if 500 < t < 600 { 26.0 } else { 0.001 }
     expect (segment.position(second(t)).x - F64((t - 550).abs())).abs() < allowed
@@ -186,16 +176,24 @@ test "a burn between two rows doesn't bend the path between any others" {
 }
 
 test "velocities near the largest number can be fitted" {
-  track = moving_track(3, 1, t => (vec3(0.0, 0.0, 0.0), vec3(1.5e302 / F64(t + 1), 7e301, 7e301)))
-  limits = Limits { tolerance: 1.5e296, max_degree: 12, velocity_tolerance: 1.5e290 }
-  segment = fit(body("sail"), body("earth"), track, limits)
-  expect distance(segment.velocity(second(0)), track.velocities[0]) <= 1.5e290
+  track = moving_track(
+    3,
+    1,
+    t => (vec3(0.0, 0.0, 0.0), vec3(1.5e302 / F64(t + 1), 7e301, 7e301)),
+    tolerance: 1.5e290,
+  )
+  segment = fit_sail(track, 1.5e296)
+  expect distance(segment.velocity(second(0)), vec3(1.5e302, 7e301, 7e301)) <= 1.5e290
 }
 
 test "rounded velocities don't spoil a path that its positions already pin down" {
-  rounded =
-    moving_track(200, each(60, 300), t => (circle(t).0, circle(t).1.map(v => v.round_to(2))))
-  segment = fit_states(rounded, 0.01)
+  rounded = moving_track(
+    200,
+    each(60, 300),
+    t => (circle(t).0, circle(t).1.map(v => v.round_to(2))),
+    tolerance: 0.01,
+  )
+  segment = fit_sail(rounded, 0.001)
   expect stray_from_circle(segment) < 0.002
-  expect segment.pieces.size == fit_sail(rounded, 0.001).pieces.size
+  expect segment.pieces.size == fit_sail(without_velocities(rounded), 0.001).pieces.size
 }

@@ -20,11 +20,11 @@ pub fn fit_summary(track: Track, segment: Segment) -> Text {
   pieces = segment.pieces.size.with_noun("piece", "pieces")
   error = printf.format_double(largest_error, 'g', 3)
   fitted = "fitted {track.points.size.with_commas()} points with {pieces}"
-  if track.velocities.is_empty() { return "{fitted}; the largest error is {error} km\n" }
+  velocities = track.velocities else return "{fitted}; the largest error is {error} km\n"
 
   var largest_velocity_error = 0.0
   for i, point in track.points {
-    miss = distance(segment.velocity(point.time), track.velocities[i])
+    miss = distance(segment.velocity(point.time), velocities.values[i])
     largest_velocity_error = max(largest_velocity_error, miss)
   }
 
@@ -37,14 +37,14 @@ const doubt_to_warn_of = 10.0
 
 // Wrong velocities bend the path into an S, which crosses the true one halfway between the points.
 // So with velocities, this looks at the thirds in place of the middle.
-fn doubt_between(track: Track, segment: Segment, span: Span, limits: Limits) -> F64 {
+fn doubt_between(track: Track, segment: Segment, span: Span) -> F64 {
   proved require segment.span.has(span.start) and segment.span.has(span.end)
 
-  parts = if limits.velocity_tolerance is none { 2 } else { 3 }
+  parts = if track.velocities is none { 2 } else { 3 }
   var largest = 0.0
   for part in 1..parts {
     at = Time(Int(span.start) + (Int(span.end) - Int(span.start)) * part / parts)
-    guess = estimate(track, at, limits.velocity_tolerance)
+    guess = estimate(track, at)
     doubt = distance(segment.position(at), guess.position) + guess.uncertainty
     if doubt > largest { largest = doubt }
   }
@@ -60,7 +60,7 @@ pub fn fit_warning(track: Track, segment: Segment, limits: Limits) -> Text? {
   var largest_doubt = 0.0, worst = track.span_between(0, 1)
   for i in 1..track.points.size {
     span = track.span_between(i - 1, i)
-    doubt = doubt_between(track, segment, span, limits)
+    doubt = doubt_between(track, segment, span)
     if doubt > largest_doubt {
       largest_doubt = doubt
       worst = span

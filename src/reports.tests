@@ -1,15 +1,13 @@
 import vectors { vec3 }
 import ./fitting { fit }
-import ./samples { body, circle, moving_track, orbit, track_of }
+import ./samples { body, circle, moving_track, orbit, track_of, without_velocities }
 
-const plain = Limits { tolerance: 0.001, max_degree: 12 }
-const with_velocities = Limits { ..plain, velocity_tolerance: 1e-6 }
-
-fn warning_of(track: Track, limits: Limits) -> Text? {
+fn warning_of(track: Track, max_degree: Int = 12) -> Text? {
+  limits = Limits { tolerance: 0.001, max_degree }
   fit_warning(track, fit(body("sail"), body("earth"), track, limits), limits)
 }
 
-fn warning_for(ticks: [Int]) -> Text? { warning_of(track_of(ticks, orbit), plain) }
+fn warning_for(ticks: [Int]) -> Text? { warning_of(track_of(ticks, orbit)) }
 
 test "a long hole in a table gets a warning, and a full table doesn't" {
   ticks = List.filled_by(400, i => i * 60)
@@ -20,20 +18,20 @@ test "a long hole in a table gets a warning, and a full table doesn't" {
 
 test "velocities settle the doubt about a sparse table, unless the degree is too low for it" {
   track = moving_track(97, 900, circle)
-  expect warning_of(track, plain) is not none
-  expect warning_of(track, with_velocities) is none
-  expect warning_of(track, Limits { ..with_velocities, max_degree: 3 }) is not none
+  expect warning_of(without_velocities(track)) is not none
+  expect warning_of(track) is none
+  expect warning_of(track, max_degree: 3) is not none
 
   line = moving_track(2, 900, t => (vec3(F64(t), 0.0, 0.0), vec3(1.0, 0.0, 0.0)))
-  expect warning_of(line, with_velocities) is none
-  expect warning_of(moving_track(2, 900, circle), with_velocities) is not none
+  expect warning_of(line) is none
+  expect warning_of(moving_track(2, 900, circle)) is not none
 }
 
 test "velocities in meters per second get a warning, even on a straight line" {
   (rows, spacing) = (each(2, 3, 97), each(10, 900))
   curved = moving_track(rows, spacing, t => (circle(t).0, circle(t).1 * 1000.0))
   straight = moving_track(rows, spacing, t => (vec3(F64(t), 0.0, 0.0), vec3(1000.0, 0.0, 0.0)))
-  for track in [curved, straight] { expect warning_of(track, with_velocities) is not none }
+  for track in [curved, straight] { expect warning_of(track) is not none }
 }
 
 test "printed positions read back exactly, as a table" (x: F64, y: F64, z: F64, span: Span) {
@@ -55,7 +53,7 @@ test "printed states read back exactly, as a table" (x: F64, y: F64, z: F64, spa
     State { time: span.start, position: drawn, velocity: extremes },
     State { time: span.end, position: extremes, velocity: drawn },
   ])
-  track = tracks.parse(text, with_velocities: true)
+  track = tracks.parse(text, velocity_tolerance: 1.0)
   expect track.points.map(point => point.position) == [drawn, extremes]
-  expect track.velocities == [extremes, drawn] and track.span_between(0, 1) == span
+  expect (try track.velocities).values == [extremes, drawn] and track.span_between(0, 1) == span
 }

@@ -5,7 +5,7 @@ import ./bodies { Body }
 import ./pieces { Piece, Vector }
 import ./segments { Segment }
 import ./times { Span, Time }
-import ./tracks { Point, Track }
+import ./tracks { Point, Track, Velocities, VelocityTolerance }
 
 pub fn body(name: Str) -> Body { Body.read(name) else panic("that's a name") }
 
@@ -73,11 +73,24 @@ pub fn circle(seconds: Int) -> (Vector, Vector) {
   (vec3(cosine, sine, 0.0) * 7000.0, vec3(-sine, cosine, 0.0) * (7000.0 * rate))
 }
 
+pub fn with_velocities(points: [Point], values: [Vector], tolerance: VelocityTolerance) -> Track {
+  Track.of(points, Velocities { values, tolerance }) else panic("that's a track")
+}
+
+pub fn without_velocities(track: Track) -> Track {
+  Track.of(track.points) else panic("those are a track's points")
+}
+
 // A track with velocities, whose rows are `spacing` seconds apart.
-pub fn moving_track(rows: Size, spacing: Int, path: fn(Int) -> (Vector, Vector)) -> Track {
+pub fn moving_track(
+  rows: Size,
+  spacing: Int,
+  path: fn(Int) -> (Vector, Vector),
+  tolerance: VelocityTolerance = 1e-6,
+) -> Track {
   points =
     List.filled_by(rows, i => Point { time: second(i * spacing), position: path(i * spacing).0 })
-  Track.of(points, List.filled_by(rows, i => path(i * spacing).1)) else panic("that's a track")
+  with_velocities(points, List.filled_by(rows, i => path(i * spacing).1), tolerance)
 }
 
 pub fn segment_of(object: Str, center: Str, piece: Piece) -> Segment {

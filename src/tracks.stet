@@ -6,22 +6,30 @@ import ./times { Span, Time }
 
 pub data Point { time: Time, position: Vector }
 
-// There's a velocity for every point, or else for none.
-pub type Track { pub readonly points: List<Point>, pub readonly velocities: List<Vector> }
+// In kilometers per second.
+pub type VelocityTolerance = F64 where it > 0.0 and it.is_finite(), "has to be a speed above 0"
+
+// A velocity for each point of a track, and how far a fit may be from any of them.
+pub data Velocities { values: List<Vector>, tolerance: VelocityTolerance }
+
+// A fit has velocities just when its track does.
+pub type Track { pub readonly points: List<Point>, pub readonly velocities: Velocities? }
   claim @points.size >= 2
   claim every point in @points { point.position.is_finite() }
   claim every i in 0..@points.size {
     every j in 0..i { @points[j].time < @points[i].time }
   }
-  claim @velocities.is_empty() or @velocities.size == @points.size
-  claim every velocity in @velocities { velocity.is_finite() }
+  claim if @velocities is some(given) { given.values.size == @points.size }
+  claim if @velocities is some(given) {
+    every value in given.values { value.is_finite() }
+  }
 
 // Returns none unless there are at least two finite points, each later than the one before.
-pub fn Track.of(take points: List<Point>, take velocities: List<Vector> = []) -> Track? {
-  require velocities.is_empty() or velocities.size == points.size
+pub fn Track.of(take points: List<Point>, take velocities: Velocities? = none) -> Track? {
+  require velocities is not some(given) or given.values.size == points.size
 
   if points.size < 2 or not points.all(point => point.position.is_finite()) { return none }
-  if not velocities.all(velocity => velocity.is_finite()) { return none }
+  if velocities is some(given) and not given.values.all(value => value.is_finite()) { return none }
   for i in 1..points.size {
     if points[i].time <= points[i - 1].time { return none }
   }
@@ -67,12 +75,12 @@ pub fn Track.largest_coordinate(self) -> F64 {
 }
 
 // The largest absolute value of any vx, vy or vz.
-pub fn Track.largest_rate(self) -> F64 {
-  require not @velocities.is_empty()
-  claim every velocity in @velocities { is_within(velocity, result) }
-  claim any velocity in @velocities { reaches(velocity, result) }
+pub fn Velocities.largest_rate(self) -> F64 {
+  proved require @values.size > 0 and every velocity in @values { velocity.is_finite() }
+  claim every velocity in @values { is_within(velocity, result) }
+  claim any velocity in @values { reaches(velocity, result) }
 
-  largest_component(@velocities)
+  largest_component(@values)
 }
 
 pub type BadTable =
@@ -145,20 +153,28 @@ fn add_state(edit points: List<Point>, edit velocities: List<Vector>, reader: cs
   velocities.push(velocity)
 }
 
-// Reads CSV with the columns time, x, y and z, in any order, and vx, vy and vz if they're asked
-// for. Other columns are ignored.
-pub fn parse(text: Str, with_velocities: Bool = false) -> Track {
+// Reads CSV with the columns time, x, y and z, in any order, and vx, vy and vz if they have a
+// tolerance. Other columns are ignored.
+pub fn parse(text: Str, velocity_tolerance: VelocityTolerance? = none) -> Track {
+  claim if succeeds { result.velocities?.tolerance == velocity_tolerance }
+
   if row_with_line_break(text) is some(line) { fail BadTable.line_break(line) }
 
   var reader = csv.named_reader(text, ','), points = List<Point>(), velocities = List<Vector>()
   reader.rename_columns(name => name.trim().lower_ascii())
   while reader.next() {
-    if with_velocities {
-      add_state(edit points, edit velocities, reader)
-    } else {
+    if velocity_tolerance is none {
       add_point(edit points, reader.decode<Row>(trimmed), reader.line)
+    } else {
+      add_state(edit points, edit velocities, reader)
     }
   }
 
-  Track.of(points, velocities) else fail BadTable.too_few_points
+  given: Velocities? = if velocity_tolerance is some(tolerance) {
+    Velocities { values: velocities, tolerance }
+  } else {
+    none
+  }
+
+  Track.of(points, given) else fail BadTable.too_few_points
 }

@@ -1,7 +1,7 @@
 const first_lines = "time,x,y,z\n1970-01-02,1,2,3\n"
 
-fn complaint(text: Str, with_velocities: Bool = false) -> Text {
-  _ = parse(text, with_velocities) catch e { return "{e}" }
+fn complaint(text: Str, velocity_tolerance: VelocityTolerance? = none) -> Text {
+  _ = parse(text, velocity_tolerance) catch e { return "{e}" }
   "accepted"
 }
 
@@ -36,10 +36,11 @@ const first_states = "VZ, time, x, y, z, vx, vy\n-9, 1970-01-02, 10, 20, 30, 4, 
 
 test "velocities are only read when they're asked for" {
   text = "{first_states}8,1970-01-03,1,2,3,6,7"
-  track = parse(text, with_velocities: true)
-  expect track.velocities == [vec3(4.0, 5.0, -9.0), vec3(6.0, 7.0, 8.0)]
-  expect track.largest_rate() == 9.0
-  expect parse(text).points == track.points and parse(text).velocities.is_empty()
+  track = parse(text, velocity_tolerance: 1.0)
+  velocities = try track.velocities
+  expect velocities.values == [vec3(4.0, 5.0, -9.0), vec3(6.0, 7.0, 8.0)]
+  expect velocities.largest_rate() == 9.0
+  expect parse(text).points == track.points and parse(text).velocities is none
 }
 
 test "a bad velocity only matters when it's asked for" {
@@ -50,12 +51,12 @@ test "a bad velocity only matters when it's asked for" {
     ("", "vy: is empty, but must be a number, on line 3"),
   )
   text = "{first_states}8,1970-01-03,1,2,3,6,{cell}"
-  expect complaint(text, with_velocities: true) == reason
+  expect complaint(text, velocity_tolerance: 1.0) == reason
   expect complaint(text) == "accepted"
 }
 
 test "velocities that are asked for need their columns" {
-  expect complaint(first_lines, with_velocities: true)
+  expect complaint(first_lines, velocity_tolerance: 1.0)
     == "vx: there's no column with this name, on line 2"
 }
 
@@ -67,7 +68,7 @@ test "a fault in a point is reported before one in its velocity, and in the same
     "time,x,y,vx,vy,vz\n1970-01-03,1,2,6,7,8",
   )
   expect complaint(text) != "accepted"
-  expect complaint(text, with_velocities: true) == complaint(text)
+  expect complaint(text, velocity_tolerance: 1.0) == complaint(text)
 }
 
 table Mark | text: Str {

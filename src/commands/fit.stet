@@ -3,12 +3,12 @@ import cli
 import io
 import system
 import /src/bodies { Body, NewName }
-import /src/fitting { Limits, Tolerance, VelocityTolerance }
+import /src/fitting { Limits, Tolerance }
 import /src/least_squares { Degree }
 import /src/refusals
 import /src/reports
 import /src/storage { add_segments }
-import /src/tracks
+import /src/tracks { VelocityTolerance }
 
 pub data Options {
   object: NewName,                         // the body whose path this is
@@ -30,11 +30,11 @@ pub Options is cli.Cli {
 }
 
 pub fn run(points: cli.FileOrDash, options: Options) {
-  // The table is all that was read, and its velocities count just when they have a tolerance.
-  claim before tracks.parse(table_text, with_velocities) {
+  // The table is all that was read, and its velocities get any tolerance that was given for them.
+  claim before tracks.parse(table_text, velocity_tolerance) {
     last io.Reader.read_all returned table_bytes
       and table_text.bytes == table_bytes
-      and with_velocities == (options.velocity_tolerance is not none)
+      and velocity_tolerance == options.velocity_tolerance
   }
 
   // The fit is asked for that table, at the tolerances that were given.
@@ -42,7 +42,7 @@ pub fn run(points: cli.FileOrDash, options: Options) {
     last tracks.parse returned parsed
       and identical(track, parsed)
       and limits.tolerance == options.tolerance
-      and limits.velocity_tolerance == options.velocity_tolerance
+      and track.velocities?.tolerance == options.velocity_tolerance
   }
 
   // What's saved is one segment, of the bodies that were named, that gives back the table's points.
@@ -66,7 +66,8 @@ pub fn run(points: cli.FileOrDash, options: Options) {
     last tracks.parse returned track
       and if options.velocity_tolerance is some(given) {
         fitting.is_velocity_fit(added[0], track, given)
-          and given >= fitting.smallest_velocity_tolerance(track)
+          and track.velocities is some(velocities)
+          and given >= fitting.smallest_velocity_tolerance(velocities)
       }
   }
 
@@ -86,16 +87,11 @@ pub fn run(points: cli.FileOrDash, options: Options) {
 
   contents = io.reader_or_stdin(points.path()).read_all()
   text = contents.utf8() else fail refusals.not_text(points.text())
-  track = tracks.parse(text, with_velocities: options.velocity_tolerance is not none) catch e {
+  track = tracks.parse(text, options.velocity_tolerance) catch e {
     fail refusals.bad_file(points.text(), "{e}")
   }
 
-  limits = Limits {
-    tolerance: options.tolerance,
-    max_degree: options.degree,
-    velocity_tolerance: options.velocity_tolerance,
-  }
-
+  limits = Limits { tolerance: options.tolerance, max_degree: options.degree }
   (object, center) = (Body.named(options.object), Body.named(options.center))
   segment = fitting.fit(object, center, track, limits) catch e { fail refusals.no_answer("{e}") }
 
