@@ -96,7 +96,7 @@ pub fn run(points: cli.FileOrDash, options: Options) {
   segment = fitting.fit(object, center, track, limits) catch e { fail refusals.no_answer("{e}") }
 
   add_segments(options.into, [segment])
-  if reports.fit_warning(track, segment, limits) is some(warning) {
+  if reports.fit_warning(track, segment, options.tolerance) is some(warning) {
     Log.line("sail: warning: {system.unquoted_line(warning)}")
   }
 
