@@ -1,7 +1,8 @@
 import vectors { vec3 }
 import ./pieces { Piece }
 import ./samples {
-  Name, Sketch, Tick, between, body, moving_piece, segment_of, segments_of, still_segment,
+  Sketch, Tick, between, body, each_way_to_link, every_query, moving_piece, segment_of, segments_of,
+  still_segment,
 }
 
 fn ask(segments: [Segment], object: Str, center: Str, tick: Int) -> Answer<Vector> {
@@ -147,44 +148,31 @@ fn top_above(links: [Link], start: Body) -> Body {
   passed[passed.size - 1]
 }
 
-fn check_every_pair(segments: [Segment], at: Time) {
-  links = winning_links(segments, at)
-  bodies = Name.all.map(name => body(name.name))
-  for object in bodies {
-    for center in bodies {
-      answer = position(segments, Query { object, center, at })
-      moving = state(segments, Query { object, center, at })
-      match walks_between(links, object, center)[..] {
-        [] => {
-          (object_top, center_top) = (top_above(links, object), top_above(links, center))
-          expect answer == :missing_link(object_top, center_top)
-          expect moving == :missing_link(object_top, center_top)
-        }
-        [walk] => {
-          expect answer is :found(offset) and (offset - walk.offset).length() < 1e-9
-          expect moving is :found(found)
-            and answer == :found(found.position)
-            and (found.velocity - walk.velocity).length() < 1e-6  // These reach 10^8 km/s.
-        }
-        else => panic("the winning links form no loop")
+fn check_every_pair(segments: [Segment], tick: Int) {
+  links = winning_links(segments, Time(tick))
+  for query in every_query(tick) {
+    (answer, moving) = (position(segments, query), state(segments, query))
+    match walks_between(links, query.object, query.center)[..] {
+      [] => {
+        (object_top, center_top) = (top_above(links, query.object), top_above(links, query.center))
+        expect answer == :missing_link(object_top, center_top)
+        expect moving == :missing_link(object_top, center_top)
       }
+      [walk] => {
+        expect answer is :found(offset) and (offset - walk.offset).length() < 1e-9
+        expect moving is :found(found)
+          and answer == :found(found.position)
+          and (found.velocity - walk.velocity).length() < 1e-6  // These reach 10^8 km/s.
+      }
+      else => panic("the winning links form no loop")
     }
   }
 }
 
 test "positions match a plain model" (sketches: [Sketch], tick: Tick) {
-  check_every_pair(segments_of(sketches), Time(tick))
+  check_every_pair(segments_of(sketches), tick)
 }
 
 test "every way to link four bodies matches the model, loops and all" {
-  var segments = List<Segment>()
-  for i, object in Name.all {
-    // Choosing the object itself leaves it without a link. No two sums of these offsets are equal.
-    center = each(Name.all)
-    if center != object {
-      segments.push(still_segment(object.name, center.name, 0, 1, F64(10.pow(i))))
-    }
-  }
-
-  check_every_pair(segments, Time(0))
+  check_every_pair(each_way_to_link(), 0)
 }

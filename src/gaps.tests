@@ -1,5 +1,6 @@
 import ./chains { position }
-import ./samples { Name, Sketch, Tick, body, segments_of, still_segment }
+import ./models { gives_way, winner_at }
+import ./samples { Sketch, Tick, body, every_query, segments_of, still_segment }
 
 const day = 86_400_000_000
 
@@ -61,16 +62,8 @@ test "links that give way in loops come last, the first body's first" {
   expect missing(loops, "earth", "venus", 0) == "no segment mentions venus"
 }
 
-// The center of the last segment that covers a body at a tick.
 fn center_at(segments: [Segment], name: Str, tick: Int) -> Text? {
-  var center: Text? = none
-  for segment in segments {
-    if segment.object.name == name and Int(segment.span.start) <= tick <= Int(segment.span.end) {
-      center = segment.center.name
-    }
-  }
-
-  center
+  segments[try winner_at(segments, body(name), tick)].center.name
 }
 
 // A link that a body has at some other time, and how a message words it.
@@ -111,22 +104,6 @@ fn is_mended_by(segments: [Segment], query: Query, names: [Text]) -> Bool {
   })
 }
 
-// A plain model of a link that gives way: newer winning segments lead from its center back to it.
-fn gives_way(segments: [Segment], body: Body, at: Time) -> Bool {
-  own = winner_at(segments, body, at) else return false
-  var reached = own
-  for _ in segments {
-    reached = winner_at(segments, segments[reached].center, at) else return false
-    if reached <= own { return reached == own }
-  }
-
-  false
-}
-
-fn winner_at(segments: [Segment], body: Body, at: Time) -> Int? {
-  segments.find_last_where(segment => segment.object == body and segment.span.has(at))
-}
-
 fn check_message(segments: [Segment], query: Query) {
   :missing_link(object_top, center_top) = position(segments, query) else return
   message = describe(segments, query, object_top, center_top)
@@ -145,7 +122,7 @@ fn check_message(segments: [Segment], query: Query) {
     // If a chain stops at a body that the file covers then, the message ends by saying why.
     for top in [center_top, object_top] {
       center = center_at(segments, top.name, tick) else continue
-      expect gives_way(segments, top, query.at)
+      expect gives_way(segments, top, tick)
       expect parts.pop() == "{top} -> {center} gives way in a loop"
     }
   }
@@ -171,15 +148,7 @@ fn check_message(segments: [Segment], query: Query) {
 }
 
 fn check_every_message(segments: [Segment], tick: Int) {
-  for object in Name.all {
-    for center in Name.all {
-      check_message(segments, Query {
-        object: body(object.name),
-        center: body(center.name),
-        at: Time(tick),
-      })
-    }
-  }
+  for query in every_query(tick) { check_message(segments, query) }
 }
 
 test "a message names links that are missing, with the right times" (

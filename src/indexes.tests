@@ -1,14 +1,13 @@
-import ./samples { Name, Sketch, Tick, between, body, segments_of, still_segment }
+import ./samples {
+  Sketch, Tick, between, body, each_way_to_link, every_query, segments_of, still_segment,
+}
 
 fn check_every_pair(segments: [Segment], span: Span) {
   index = Index.of(segments, span)
   for tick in Int(span.start)..=Int(span.end) {
-    for object in Name.all {
-      for center in Name.all {
-        query = Query { object: body(object.name), center: body(center.name), at: Time(tick) }
-        expect index.position(query) == chains.position(segments, query)
-        expect index.state(query) == chains.state(segments, query)
-      }
+    for query in every_query(tick) {
+      expect index.position(query) == chains.position(segments, query)
+      expect index.state(query) == chains.state(segments, query)
     }
   }
 }
@@ -18,15 +17,7 @@ test "an index gives the answers that the whole file does" (sketches: [Sketch], 
 }
 
 test "so it does for every way to link four bodies, loops and all" {
-  var segments = List<Segment>()
-  for i, object in Name.all {
-    center = each(Name.all)
-    if center != object {
-      segments.push(still_segment(object.name, center.name, 0, 1, F64(10.pow(i))))
-    }
-  }
-
-  check_every_pair(segments, between(0, 0))
+  check_every_pair(each_way_to_link(), between(0, 0))
 }
 
 test "a query only gets the winning links above its bodies" {

@@ -2,6 +2,7 @@
 import math { tau }
 import vectors { vec3 }
 import ./bodies { Body }
+import ./chains { Query }
 import ./pieces { Piece, Vector }
 import ./segments { Segment }
 import ./times { Span, Time }
@@ -125,4 +126,24 @@ pub fn segments_of(sketches: [Sketch]) -> List<Segment> {
       pieces,
     )
   })
+}
+
+// A query for every object and every center that a sketch can name.
+pub fn every_query(tick: Int) -> List<Query> {
+  bodies = Name.all.map(name => body(name.name))
+  bodies.flat_map(object => bodies.map(center => Query { object, center, at: Time(tick) }))
+}
+
+// The test that calls this runs once for every way to link the four bodies from tick 0 to 1.
+pub fn each_way_to_link() -> List<Segment> {
+  var segments = List<Segment>()
+  for i, object in Name.all {
+    // Choosing the object itself leaves it without a link. No two sums of these offsets are equal.
+    center = each(Name.all)
+    if center != object {
+      segments.push(still_segment(object.name, center.name, 0, 1, F64(10.pow(i))))
+    }
+  }
+
+  segments
 }

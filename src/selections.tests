@@ -1,4 +1,5 @@
-import ./samples { Name, Sketch, Tick, between, body, segments_of, still_segment }
+import ./models
+import ./samples { Name, Sketch, Tick, between, body, every_query, segments_of, still_segment }
 
 fn outline(segments: [Segment], selection: Selection) -> List<Text> {
   select(segments, between(0, 99), selection)
@@ -53,21 +54,9 @@ fn is_wanted(segment: Segment, selection: Selection) -> Bool {
     and segment.center == (selection.center else segment.center)
 }
 
-fn winner_at(whole: [Segment], object: Body, tick: Int) -> Int? {
-  whole.find_last_where(segment => segment.object == object and segment.span.has(Time(tick)))
-}
-
-// The object's winning segment is wanted, and no newer ones lead from its center back to it.
 fn has_wanted_winner(whole: [Segment], selection: Selection, object: Body, tick: Int) -> Bool {
-  own = winner_at(whole, object, tick) else return false
-  var reached = own
-  for _ in whole {
-    reached = winner_at(whole, whole[reached].center, tick) else break
-    if reached < own { break }
-    if reached == own { return false }
-  }
-
-  is_wanted(whole[own], selection)
+  winner = models.winner_at(whole, object, tick) else return false
+  is_wanted(whole[winner], selection) and not models.gives_way(whole, object, tick)
 }
 
 // A slow model, which decides one tick at a time.
@@ -115,12 +104,9 @@ test "a saved selection gives the whole file's state, or a missing link" (
   whole = segments_of(sketches)
   for selection in every_selection() {
     part = decode(encode(select(whole, between(-5, 5), selection)))
-    for object in Name.all {
-      for center in Name.all {
-        query = Query { object: body(object.name), center: body(center.name), at: Time(tick) }
-        expect position(part, query) is :missing_link(_, _)
-          or state(part, query) == state(whole, query)
-      }
+    for query in every_query(tick) {
+      expect position(part, query) is :missing_link(_, _)
+        or state(part, query) == state(whole, query)
     }
   }
 }
