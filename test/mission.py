@@ -5,13 +5,20 @@ import datetime
 import math
 import os
 import pathlib
+import shutil
 import struct
 import subprocess
 import zlib
 
 DAY = 86_400
+YEAR = 365 * DAY
 START = 1_798_761_600  # 2027-01-01, in seconds since 1970
 TOLERANCE = 0.001
+UPDATE_START, UPDATE_END = 100 * DAY, 110 * DAY
+
+# The range that's extracted and printed. The update starts inside it.
+FIRST, LAST, STEP = 95 * DAY + 1234, 105 * DAY + 4321, 433
+RANGE_TIMES = [*range(FIRST, LAST, STEP), LAST]
 
 
 def stamp(seconds):
@@ -95,65 +102,101 @@ def evaluate(pieces, seconds):
     return [sum(term * math.cos(k * angle) for k, term in enumerate(axis)) for axis in axes]
 
 
-earth, plan, update = kepler(1.496e8, 0.0167, 1.327e11), kepler(42e3, 0.3, 398600), kepler(43e3, 0.3, 398600)
-fit("earth", "earth", "sun", earth, range(0, 365 * DAY + 1, 3600))
-fit("plan", "sail", "earth", plan, range(0, 365 * DAY + 1, 120))
-fit("update", "sail", "earth", update, range(100 * DAY, 110 * DAY + 1, 120))
+EARTH = kepler(1.496e8, 0.0167, 1.327e11)
+PLAN = kepler(42e3, 0.3, 398600)
+UPDATE = kepler(43e3, 0.3, 398600)
 
-# Forty copies of the Earth push the sail's segments into a second directory.
-sail("merge", *["earth"] * 40, "plan", "update", "--into", "mission")
-whole = read_segments("mission")
-assert [segment[:2] for segment in whole] == [("earth", "sun")] * 40 + [("sail", "earth")] * 2
 
-supplied = range(0, 365 * DAY, 120 * 257)
-for t in supplied:
-    assert math.dist(evaluate(whole[40][2], t), [round(x, 6) for x in plan(t)]) <= TOLERANCE, t
+def sail_from_sun(path, seconds):
+    return [a + b for a, b in zip(path(seconds), EARTH(seconds))]
 
-# These times fall between the supplied points. Each of the two links adds an error.
-between = range(1, 365 * DAY, 10_007)
-for t, found in zip(between, positions("mission", "sail", "sun", between)):
-    newest = update if 100 * DAY <= t <= 110 * DAY else plan
-    assert math.dist(found, [a + b for a, b in zip(newest(t), earth(t))]) <= 2 * TOLERANCE, t
 
-first, last = 95 * DAY + 1234, 105 * DAY + 4321
-sail("extract", "mission", "--from", stamp(first), "--to", stamp(last), "--out", "part")
-part = read_segments("part")
-assert len(part) == len(whole) and os.path.getsize("part") * 5 < os.path.getsize("mission")
-for kept, original in zip(part, whole):
-    assert set(kept[2]) <= set(original[2])
+def newest_path(seconds):
+    return UPDATE if UPDATE_START <= seconds <= UPDATE_END else PLAN
 
-inside = [*range(first, last, 433), last]
-assert positions("part", "sail", "sun", inside) == positions("mission", "sail", "sun", inside)
-assert f"missing link: sail -> earth (ends {stamp(last)})" in sail(
-    "position", "part", "sail", "earth", stamp(last + 1), exit_code=1)
 
-# A range of states has the positions of its times, and the orbits' own velocities.
-states = table_of("state", "mission", "sail", "sun", first, last, 433)
-assert table_of("state", "part", "sail", "sun", first, last, 433) == states
-assert [row[:3] for row in numbers(states)] == positions("mission", "sail", "sun", inside)
-for t, row in zip(inside, numbers(states)):
-    newest = update if 100 * DAY <= t <= 110 * DAY else plan
-    before, after = ([a + b for a, b in zip(newest(t + half), earth(t + half))] for half in (-0.5, 0.5))
-    assert math.dist(row[3:], [b - a for a, b in zip(before, after)]) <= 2e-5, t
+def extract(file, out, *names):
+    sail("extract", file, "--from", stamp(FIRST), "--to", stamp(LAST), *names, "--out", out)
 
-# What `state` prints can be fitted again, and every row comes back.
-states = table_of("state", "plan", "sail", "earth", 0, 365 * DAY, 600)
-sail("fit", "-", "--object", "sail", "--center", "earth", "--tolerance", str(TOLERANCE),
-     "--velocity-tolerance", "1e-6", "--into", "refitted", table=states)
-again = table_of("state", "refitted", "sail", "earth", 0, 365 * DAY, 600)
-for given, found in zip(numbers(states), numbers(again), strict=True):
-    assert math.dist(given[:3], found[:3]) <= TOLERANCE and math.dist(given[3:], found[3:]) <= 1e-6
 
-# For two days, a correction has the sail from the Sun. An extract from the Earth leaves them out.
-left, back = 102 * DAY, 104 * DAY
-fit("escape", "sail", "sun", kepler(1.5e8, 0.02, 1.327e11), range(left, back + 1, 120))
-sail("merge", "escape", "--into", "mission")
-sail("extract", "mission", "--from", stamp(first), "--to", stamp(last), "--object", "sail",
-     "--center", "earth", "--out", "station")
-for kept, original in zip(read_segments("station"), [whole[40]] * 2 + [whole[41]] * 2, strict=True):
-    assert kept[:2] == ("sail", "earth") and set(kept[2]) <= set(original[2])
-for start, end in (first, left - 1e-6), (back + 1e-6, last):
-    question = "sail", "earth", start, end, 433
-    assert table_of("state", "station", *question) == table_of("state", "mission", *question)
-for t in left, back:
-    assert "missing link: sail -> earth" in sail("position", "station", "sail", "earth", stamp(t), exit_code=1)
+def make_mission():
+    """Makes the files "plan" and "mission", which the checks read and never change."""
+    fit("earth", "earth", "sun", EARTH, range(0, YEAR + 1, 3600))
+    fit("plan", "sail", "earth", PLAN, range(0, YEAR + 1, 120))
+    fit("update", "sail", "earth", UPDATE, range(UPDATE_START, UPDATE_END + 1, 120))
+
+    # Forty copies of the Earth push the sail's segments into a second directory.
+    sail("merge", *["earth"] * 40, "plan", "update", "--into", "mission")
+
+
+def check_file_holds_the_supplied_points():
+    segments = read_segments("mission")
+    assert [segment[:2] for segment in segments] == [("earth", "sun")] * 40 + [("sail", "earth")] * 2
+    plan_pieces = segments[40][2]
+    for t in range(0, YEAR, 120 * 257):
+        assert math.dist(evaluate(plan_pieces, t), [round(x, 6) for x in PLAN(t)]) <= TOLERANCE, t
+
+
+def check_positions_between_the_points():
+    times = range(1, YEAR, 10_007)
+    for t, found in zip(times, positions("mission", "sail", "sun", times)):
+        # Each of the two links adds an error.
+        assert math.dist(found, sail_from_sun(newest_path(t), t)) <= 2 * TOLERANCE, t
+
+
+def check_states_have_those_positions_and_the_true_velocities():
+    states = numbers(table_of("state", "mission", "sail", "sun", FIRST, LAST, STEP))
+    assert [row[:3] for row in states] == positions("mission", "sail", "sun", RANGE_TIMES)
+    for t, row in zip(RANGE_TIMES, states):
+        before, after = (sail_from_sun(newest_path(t), t + half) for half in (-0.5, 0.5))
+        assert math.dist(row[3:], [b - a for a, b in zip(before, after)]) <= 2e-5, t
+
+
+def check_extract_copies_just_its_range():
+    extract("mission", "part")
+    part, whole = read_segments("part"), read_segments("mission")
+    assert len(part) == len(whole) and os.path.getsize("part") * 5 < os.path.getsize("mission")
+    for kept, original in zip(part, whole):
+        assert set(kept[2]) <= set(original[2])
+
+    assert positions("part", "sail", "sun", RANGE_TIMES) == positions("mission", "sail", "sun", RANGE_TIMES)
+    question = "sail", "sun", FIRST, LAST, STEP
+    assert table_of("state", "part", *question) == table_of("state", "mission", *question)
+    assert f"missing link: sail -> earth (ends {stamp(LAST)})" in sail(
+        "position", "part", "sail", "earth", stamp(LAST + 1), exit_code=1)
+
+
+def check_printed_states_can_be_fitted_again():
+    states = table_of("state", "plan", "sail", "earth", 0, YEAR, 600)
+    sail("fit", "-", "--object", "sail", "--center", "earth", "--tolerance", str(TOLERANCE),
+         "--velocity-tolerance", "1e-6", "--into", "refitted", table=states)
+    again = table_of("state", "refitted", "sail", "earth", 0, YEAR, 600)
+    for given, found in zip(numbers(states), numbers(again), strict=True):
+        assert math.dist(given[:3], found[:3]) <= TOLERANCE and math.dist(given[3:], found[3:]) <= 1e-6
+
+
+def check_extract_by_name_leaves_a_hole():
+    """For two days, a correction has the sail from the Sun. An extract from the Earth leaves them out."""
+    left, back = 102 * DAY, 104 * DAY
+    fit("escape", "sail", "sun", kepler(1.5e8, 0.02, 1.327e11), range(left, back + 1, 120))
+    shutil.copy("mission", "corrected")
+    sail("merge", "escape", "--into", "corrected")
+    extract("corrected", "station", "--object", "sail", "--center", "earth")
+
+    plan, update = read_segments("mission")[40:]
+    for kept, original in zip(read_segments("station"), [plan, plan, update, update], strict=True):
+        assert kept[:2] == ("sail", "earth") and set(kept[2]) <= set(original[2])
+    for start, end in (FIRST, left - 1e-6), (back + 1e-6, LAST):
+        question = "sail", "earth", start, end, STEP
+        assert table_of("state", "station", *question) == table_of("state", "corrected", *question)
+    for t in left, back:
+        assert "missing link: sail -> earth" in sail("position", "station", "sail", "earth", stamp(t), exit_code=1)
+
+
+make_mission()
+check_file_holds_the_supplied_points()
+check_positions_between_the_points()
+check_states_have_those_positions_and_the_true_velocities()
+check_extract_copies_just_its_range()
+check_printed_states_can_be_fitted_again()
+check_extract_by_name_leaves_a_hole()
